@@ -1,0 +1,69 @@
+// The frames are written out, with CRCs from another implementation, so that they pin the protocol.
+import codec
+
+const pause = "01f1d1"
+const drain = "02c1b2"
+const measure = "03d193"
+const read_status = "068136"
+const read_cells = "079117"
+const first_channel = "00010d2e"
+const second_channel = "00023d4d"
+
+fn exchange(request: Str, reply_size: Size = 0) -> Text {
+  var reply = List.filled(reply_size, u8(0))
+  Bus.transfer(codec.from_hex(request) else panic("not hex"), edit reply)
+  codec.hex(reply)
+}
+
+test "a conversion's results appear once it has had its time" with Bus = Battery([2], 3300.0) {
+  Bus.cells[1].millivolts = 3400.0
+  _ = exchange(measure)
+  expect exchange(read_cells, 28).starts_with("0000ffffffff")
+  Bus.wait(protocol.conversion_time)
+  expect exchange(read_cells, 28) == "01190ce40d48{"0000".repeat(10)}4d1a"
+}
+
+test "each chip takes its own block, and answers in its place" with Bus = Battery([2, 2], 3300.0) {
+  _ = exchange("{drain}{first_channel}{second_channel}")
+  expect Bus.draining() == [0, 3]
+  expect exchange(read_status, 15) == "000001dcbd" + "000002ecde" + "ffffffffff"
+  _ = exchange(pause)
+  expect Bus.draining() == []
+}
+
+test "a damaged command or block is ignored" with Bus = Battery([2, 2], 3300.0) {
+  _ = exchange("02c1b3{first_channel}{second_channel}")
+  expect Bus.draining() == []
+  _ = exchange("{drain}00010d2f{second_channel}")
+  expect Bus.draining() == [3]
+}
+
+test "chips beyond a cut are silent" with Bus = Battery([2, 2], 3300.0) {
+  Bus.cut_after = 1
+  expect exchange(read_status, 10) == "000000cc9c" + "ffffffffff"
+}
+
+test "a resistor drains and heats until the timeout" with Bus = Battery([2], 3300.0) {
+  Bus.cells[0].amp_hours = 0.001
+  _ = exchange("{drain}{first_channel}")
+  Bus.wait(10s)
+  expect Bus.draining() == []
+
+  // That's 100 mA for 2 s, out of 1 mAh.
+  expect Bus.cells[0].millivolts.round() == 3244.0 and Bus.cells[1].millivolts == 3300.0
+  expect Bus.chips[0].celsius > 25.1
+}
+
+test "voltages are wrong during draining, and just after" with Bus = Battery([3], 3300.0) {
+  _ = exchange("{drain}{first_channel}")
+  if each(false, true) { _ = exchange(pause) }
+  _ = exchange(measure)
+  Bus.wait(protocol.conversion_time)
+  expect exchange(read_cells, 28)[4..16] == "{3220.hex(4)}{3340.hex(4)}{3300.hex(4)}"
+  expect Bus.spoiled_conversions == 2
+}
+
+test "neighbors on different chips are counted as a clash" with Bus = Battery([2, 2], 3300.0) {
+  _ = exchange("{drain}{second_channel}{first_channel}")
+  expect Bus.neighbor_clashes == 1
+}
