@@ -1,0 +1,141 @@
+// Carries commands to the chain, and makes sure that what comes back can be believed.
+
+must only panic explicitly
+
+import ../protocol { Bus, CellCount, Command, Millivolts }
+
+// How often a step is tried before the chips that haven't done it are given up on for this scan.
+const max_attempts = 3
+
+// One chip's results from one conversion.
+pub data Sample { celsius: i8, millivolts: [Millivolts; protocol.channels_per_chip] }
+
+// What the latest pause found out about the resistors.
+pub type Pause = all_off | some_on | unconfirmed
+
+pub data Chip {
+  cell_count: CellCount,
+
+  // A bit for each resistor that was on after the latest pause, or none if the chip didn't say.
+  conducting: u16? = none,
+
+  // What the chip's count will be if it has missed no command since it last answered.
+  conversions: u8 = 0,
+}
+
+pub type Link {
+  pub readonly chips: List<Chip>,
+
+  // Set once a chip has answered from beyond the last one. It stays set, since a chip that misses a
+  // request looks just like no chip.
+  pub readonly has_extra_chip: Bool = false,
+  buffer: List<u8>,
+} where chips.size >= 1, buffer.size == chips.size * protocol.cell_block_size
+
+pub fn Link.new(cells_per_chip: [CellCount]) -> Link {
+  require cells_per_chip.size >= 1
+
+  Link {
+    chips: cells_per_chip.map(cell_count => Chip { cell_count }),
+    buffer: List.filled(cells_per_chip.size * protocol.cell_block_size, u8(0)),
+  }
+}
+
+// Turns every resistor off, and asks each chip whether it has.
+pub fn Link.pause(edit self) -> Pause {
+  claim if result is :all_off {
+    every chip in @chips { chip.conducting == 0 }
+  }
+
+  claim (result is :some_on) == @chips.any(chip => chip.conducting is some(bits) and bits != 0)
+
+  for edit chip in @chips { chip.conducting = none }
+  for _ in 0..max_attempts {
+    send(:pause)
+    @read_status()
+    if @chips.all(chip => chip.conducting == 0) { return :all_off }
+  }
+
+  is_any_on = @chips.any(chip => chip.conducting is some(bits) and bits != 0)
+  if is_any_on { :some_on } else { :unconfirmed }
+}
+
+fn Link.read_status(edit self) {
+  // One more block than there are chips is read, to see that the chain ends where it should.
+  size = protocol.status_block_size
+  end = @chips.size * size
+  Bus.transfer(frame(:read_status), edit @buffer[..end + size])
+
+  // An open line reads noise, which passes a CRC now and then. So the last chip has to answer too.
+  if protocol.is_intact(@buffer[end..end + size]) and protocol.is_intact(@buffer[end - size..end]) {
+    @has_extra_chip = true
+  }
+
+  for at in 0..@chips.size {
+    block = @buffer[at * size..at * size + size]
+    if protocol.is_intact(block) {
+      @chips[at].conversions = block[0]
+      @chips[at].conducting = block.load_be16(1)
+    }
+  }
+}
+
+// Has all the chips convert at the same moment. A chip's sample is none unless it's known to come
+// from that conversion. It's never a mix of attempts, since the load may change between them.
+pub fn Link.convert(edit self, command: Command, edit samples: [Sample?]) {
+  require command is :measure | :pull_up | :pull_down
+  require samples.size == @chips.size
+
+  for _ in 0..max_attempts {
+    send(command)
+    Bus.wait(protocol.conversion_time)
+    if @read_cells(edit samples) { return }
+  }
+}
+
+// Returns whether there's a sample from each chip that answered the pause.
+fn Link.read_cells(edit self, edit samples: [Sample?]) -> Bool {
+  require samples.size == @chips.size
+
+  size = protocol.cell_block_size
+  Bus.transfer(frame(:read_cells), edit @buffer[..])
+  var is_complete = true
+  for at in 0..samples.size {
+    samples[at] = @chips[at].accept(@buffer[at * size..at * size + size])
+    if samples[at] is none and @chips[at].conducting is not none { is_complete = false }
+  }
+
+  is_complete
+}
+
+// A chip that missed the command still has an older conversion's results, and they come with a good
+// CRC. Only its count tells them apart.
+fn Chip.accept(edit self, block: [u8]) -> Sample? {
+  require block.size == protocol.cell_block_size
+  claim if result is not none {
+    old @conducting == 0 and protocol.is_intact(block) and block[0] == old @conversions +% 1
+  }
+
+  expected = @conversions +% 1
+  @conversions = expected
+  if @conducting != 0 or not protocol.is_intact(block) { return none }
+  @conversions = block[0]
+  if block[0] != expected { return none }
+  var millivolts: [Millivolts; protocol.channels_per_chip] = [0; protocol.channels_per_chip]
+  for channel in 0..protocol.channels_per_chip {
+    millivolts[channel] = try Millivolts.of(block.load_be16(2 + 2 * channel))
+  }
+
+  Sample { celsius: i8.wrap(block[1]), millivolts }
+}
+
+fn frame(command: Command) -> [u8; protocol.command_size] {
+  var bytes = [command.code, 0, 0]
+  protocol.seal(edit bytes)
+  bytes
+}
+
+fn send(command: Command) {
+  var no_reply = [u8(0); 0]
+  Bus.transfer(frame(command), edit no_reply)
+}
