@@ -1,0 +1,65 @@
+import ./simulator { Battery }
+
+const layout: List<CellCount> = [4, 3]
+
+with Bus = Battery(layout, 3300.0)
+
+fn Monitor.readings(self) -> List<Reading> { @cells.map(cell => cell.reading) }
+fn valid(count: Size) -> List<Reading> { List.filled(count, :valid(3300)) }
+fn invalid(count: Size, fault: Fault) -> List<Reading> { List.filled(count, :invalid(fault)) }
+
+// Turns on a resistor of the second chip, as the program may have done before it restarted.
+fn leave_a_resistor_on() {
+  var request: List<u8> = [0x02, 0xc1, 0xb2, 0x00, 0x00, 0x1d, 0x0f, 0x00, 0x01, 0x0d, 0x2e]
+  var reply = List<u8>()
+  Bus.transfer(request, edit reply)
+  expect Bus.draining() == [4]
+}
+
+test "a chain has to have a chip" { expect Monitor([]) fails NoChips {} }
+
+test "a scan reads each cell from its own chip and channel" {
+  for i in 0..7 { Bus.cells[i].millivolts = 3000.0 + F64(i) }
+  var monitor = Monitor(layout)
+  expect monitor.readings() == invalid(7, :not_scanned)
+  monitor.scan()
+  for i, cell in monitor.cells {
+    expect cell.chip == i / 4 and cell.channel == i % 4 and cell.reading == :valid(3000 + i)
+  }
+}
+
+test "draining is stopped, and the wires recover, before anything is measured" {
+  leave_a_resistor_on()
+  var monitor = Monitor(layout)
+  monitor.scan()
+  expect monitor.readings() == valid(7) and Bus.spoiled_conversions == 0
+}
+
+test "nothing is measured while a chip keeps missing the pause" {
+  leave_a_resistor_on()
+  Bus.chips[1].commands_to_miss = [:pause, :pause, :pause]
+  var monitor = Monitor(layout)
+  monitor.scan()
+  expect monitor.readings() == invalid(7, :not_paused) and Bus.spoiled_conversions == 0
+}
+
+test "cells before a cut are read once those beyond it must have stopped draining" {
+  leave_a_resistor_on()
+  Bus.cut_after = 1
+  var monitor = Monitor(layout)
+  monitor.scan()
+  expect monitor.readings() == invalid(4, :not_paused) + invalid(3, :no_answer)
+  Bus.wait(protocol.drain_timeout)
+  monitor.scan()
+  expect monitor.readings() == valid(4) + invalid(3, :no_answer) and Bus.spoiled_conversions == 0
+}
+
+test "a stuck resistor is named, and no earlier reading outlives it" {
+  var monitor = Monitor(layout)
+  monitor.scan()
+  Bus.wait(protocol.drain_timeout)
+  Bus.cells[5].is_resistor_stuck = true
+  monitor.scan()
+  expect monitor.readings()
+    == invalid(5, :not_paused) + invalid(1, :stuck_resistor) + invalid(1, :not_paused)
+}
