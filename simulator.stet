@@ -15,6 +15,11 @@ const millivolts_when_filled = 1000.0
 const sag_millivolts = 80.0
 const recovery_time = 20ms
 
+const test_milliamps = 0.1
+
+// A chip runs from its own cells, through wires that are separate from the sense wires.
+const least_supply_millivolts = 1000.0
+
 const resistor_ohms = 33.0
 const board_celsius_per_watt = 20.0
 const board_time_constant = 60s
@@ -22,7 +27,11 @@ const time_per_byte = 8us
 
 pub data Cell { millivolts: F64, amp_hours: F64 = 50.0, is_resistor_stuck: Bool = false }
 
+pub type Wire = sound | loose(F64) | broken  // A loose wire has this many ohms.
+
 pub type Chip {
+  // Wire n goes to the negative terminal of the chip's cell n, and the positive one of cell n - 1.
+  pub wires: List<Wire>,
   pub celsius: F64 = 25.0,
   pub has_broken_thermometer: Bool = false,
 
@@ -36,6 +45,9 @@ pub type Chip {
   celsius_register: i8 = 0,
   cell_registers: [u16; protocol.channels_per_chip] = [0xffff; protocol.channels_per_chip],
   converting: Conversion? = none,
+
+  // How far the last test current moved each input. Only one with a broken wire stays there.
+  displacements: List<F64>,
 }
 
 type Conversion { ends: Duration, millivolts: [u16; protocol.channels_per_chip] }
@@ -65,7 +77,9 @@ pub type Battery {
 pub fn Battery.new(cells_per_chip: [CellCount], millivolts: F64, seed: Int = 0) -> Battery {
   var chips = List<Chip>(), cells = List<Cell>()
   for cell_count in cells_per_chip {
-    chips.push(Chip { first_cell: cells.size, cell_count })
+    wires = List.filled(cell_count + 1, Wire.sound)
+    displacements = List.filled(cell_count + 1, 0.0)
+    chips.push(Chip { wires, first_cell: cells.size, cell_count, displacements })
     cells.grow_by(cell_count, Cell { millivolts })
   }
 
@@ -113,6 +127,7 @@ pub Battery is Bus {
     @move_bytes(request.size)
     if parse_command(request) is some(command) {
       for at in 0..min(@chips.size, @cut_after else @chips.size) {
+        if @terminals(@chips[at])[@chips[at].cell_count] < least_supply_millivolts { break }
         if @hears(at, command) {
           @obey(at, command, request[protocol.command_size..], edit reply)
         }
@@ -151,7 +166,7 @@ fn Battery.obey(edit self, at: Size, command: Command, blocks: [u8], edit reply:
   match command {
     :pause => @chips[at].switches = 0
     :drain => @set_switches(at, blocks)
-    :measure | :pull_up | :pull_down => @start_conversion(at)
+    :measure | :pull_up | :pull_down => @start_conversion(at, command)
     :read_status => @answer(at, @status_fields(@chips[at]), edit reply)
     :read_cells => @answer(at, @chips[at].cell_fields(), edit reply)
   }
@@ -173,7 +188,9 @@ fn Battery.count_clashes(edit self) {
   }
 }
 
-fn Battery.start_conversion(edit self, at: Size) {
+fn Battery.start_conversion(edit self, at: Size, command: Command) {
+  terminals = @terminals(@chips[at])
+  inputs = @chips[at].drive_inputs(terminals, command)
   first = @chips[at].first_cell
   var millivolts = [u16(0); protocol.channels_per_chip]
   for channel in 0..@chips[at].cell_count {
@@ -182,11 +199,53 @@ fn Battery.start_conversion(edit self, at: Size) {
       @spoiled_conversions += 1
     }
 
-    input = @cells[cell].millivolts + @error_from_draining(cell)
+    input = inputs[channel + 1] - inputs[channel] + @error_from_draining(cell)
     millivolts[channel] = u16(input.round().to_int_clamped(0, protocol.full_scale))
   }
 
   @chips[at].converting = Conversion { ends: @time + protocol.conversion_time, millivolts }
+}
+
+// The voltage at the cell's end of each of a chip's wires, above that at its lowest.
+fn Battery.terminals(self, chip: Chip) -> List<F64> {
+  var voltages: List<F64> = [0.0]
+  for channel in 0..chip.cell_count {
+    voltages.push(voltages[channel] + @cells[chip.first_cell + channel].millivolts)
+  }
+
+  voltages
+}
+
+// Returns the voltage at the chip's end of each wire. Protection diodes keep a test current from
+// pulling an input past the next one, or past the chip's supply.
+fn Chip.drive_inputs(edit self, terminals: [F64], command: Command) -> List<F64> {
+  var inputs = copy terminals
+  top = @cell_count
+  if command is :pull_up {
+    for at in reverse 0..top {
+      inputs[at] = min(inputs[at] + @wires[at].drop(), inputs[at + 1])
+    }
+  } else if command is :pull_down {
+    for at in 1..=top {
+      inputs[at] = max(inputs[at] - @wires[at].drop(), inputs[at - 1])
+    }
+  } else {
+    for at in 0..=top {
+      if @wires[at] is :broken { inputs[at] += @displacements[at] }
+    }
+  }
+
+  for at in 0..=top { @displacements[at] = inputs[at] - terminals[at] }
+  inputs
+}
+
+// The millivolts that it takes to push the test current through a wire.
+fn Wire.drop(self) -> F64 {
+  match self {
+    :sound => 0.0
+    :loose(ohms) => ohms * test_milliamps
+    :broken => F64.infinity()
+  }
 }
 
 fn Battery.is_sagging(self, cell: Int) -> Bool {

@@ -4,6 +4,8 @@ import codec
 const pause = "01f1d1"
 const drain = "02c1b2"
 const measure = "03d193"
+const pull_up = "04a174"
+const pull_down = "05b155"
 const read_status = "068136"
 const read_cells = "079117"
 const first_channel = "00010d2e"
@@ -66,4 +68,31 @@ test "voltages are wrong during draining, and just after" with Bus = Battery([3]
 test "neighbors on different chips are counted as a clash" with Bus = Battery([2, 2], 3300.0) {
   _ = exchange("{drain}{second_channel}{first_channel}")
   expect Bus.neighbor_clashes == 1
+}
+
+fn convert(command: Str) -> List<Int> {
+  _ = exchange(command)
+  Bus.wait(protocol.conversion_time)
+  block = codec.from_hex(exchange(read_cells, 28)) else panic("not hex")
+  List.filled_by(3, channel => Int(block.load_be16(2 + 2 * channel)))
+}
+
+test "a broken wire reads as normal until a current moves it" with Bus = Battery([3], 3300.0) {
+  Bus.chips[0].wires[1] = :broken
+  expect convert(measure) == [3300, 3300, 3300]
+  expect convert(pull_up) == [5000, 0, 3300]
+  expect convert(pull_down) == [0, 5000, 3300]
+  expect convert(measure) == [0, 5000, 3300]
+}
+
+test "a loose wire only shows while a test current flows" with Bus = Battery([3], 3300.0) {
+  Bus.chips[0].wires[2] = :loose(2000.0)
+  expect convert(pull_up) == [3300, 3500, 3100]
+  expect convert(pull_down) == [3300, 3100, 3500]
+  expect convert(measure) == [3300, 3300, 3300]
+}
+
+test "a chip whose cells are all dead cuts the chain" with Bus = Battery([1, 2], 3300.0) {
+  Bus.cells[0].millivolts = 0.0
+  expect exchange(read_status, 10) == "ff".repeat(10)
 }
