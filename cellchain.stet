@@ -8,6 +8,7 @@ must only panic explicitly
 import ./driver/cells
 import ./driver/link { Link, Pause, Sample }
 import ./driver/settings
+import ./driver/wires { WireTester }
 import ./protocol { Bus, CellCount }
 
 pub type Channel = cells.Channel
@@ -15,6 +16,7 @@ pub type Channel = cells.Channel
 pub type Cell = cells.Cell
 pub type Fault = cells.Fault
 pub type Reading = cells.Reading
+pub type Wire = cells.Wire
 pub type Timing = settings.Timing
 
 pub data NoChips {}
@@ -30,10 +32,14 @@ pub unique type Monitor {
   timing: Timing,
   link: Link,
   samples: List<Sample?>,
+  tester: WireTester,
 
   // By this time, the chips' own timers have turned off every resistor that was turned on.
   quiet_at: Duration,
-} where samples.size == link.chips.size, every cell in cells { cell.chip < samples.size }
+}
+  where samples.size == link.chips.size,
+    samples.size == tester.chip_count,
+    every cell in cells { cell.chip < samples.size }
 
 // `cells_per_chip` starts at the battery's negative end. Each chip's cells are on its lowest
 // channels.
@@ -50,13 +56,14 @@ pub fn Monitor.new(cells_per_chip: [CellCount], timing: Timing = Timing {}) -> M
     timing,
     link: Link(cells_per_chip),
     samples: List.filled(cells_per_chip.size, none),
+    tester: WireTester(cells_per_chip.size),
 
     // The program may have restarted in the middle of draining.
     quiet_at: Bus.now() + protocol.drain_timeout,
   }
 }
 
-// Pauses the draining, and reads every cell. Nothing is kept from earlier scans.
+// Pauses the draining, reads every cell and tests every wire. Nothing is kept from earlier scans.
 pub fn Monitor.scan(edit self) uses protocol.Bus {
   has_timed_out = Bus.now() >= @quiet_at
   pause = @link.pause()
@@ -89,12 +96,17 @@ fn Monitor.record_failed_pause(edit self, has_timed_out: Bool) {
   }
 }
 
+// A broken wire can hold a believable voltage for a long time, so no reading counts until its wires
+// have passed a test. That comes second, so that it catches a wire that broke just before the
+// reading.
 fn Monitor.measure(edit self) {
   @link.convert(:measure, edit @samples[..])
+  @tester.run(edit @link)
   for edit cell in @cells {
-    cell.reading = match @samples[cell.chip] {
-      some(sample) => :valid(sample.millivolts[cell.channel])
-      none => :invalid(:no_answer)
+    cell.reading = match (@samples[cell.chip], @tester.fault(cell.chip, cell.channel)) {
+      (_, some(fault)) => :invalid(fault)
+      (none, none) => :invalid(:no_answer)
+      (some(sample), none) => :valid(sample.millivolts[cell.channel])
     }
   }
 }

@@ -63,3 +63,27 @@ test "a stuck resistor is named, and no earlier reading outlives it" {
   expect monitor.readings()
     == invalid(5, :not_paused) + invalid(1, :stuck_resistor) + invalid(1, :not_paused)
 }
+
+test "a wire that has just broken spoils the cells on both sides, and no others" {
+  var monitor = Monitor(layout)
+  monitor.scan()
+  Bus.chips[1].wires[1] = :broken
+  monitor.scan()
+  expect monitor.readings()
+    == valid(4)
+      + invalid(1, :bad_wire(:sound, :broken))
+      + invalid(1, :bad_wire(:broken, :sound))
+      + valid(1)
+
+  Bus.chips[1].wires[1] = :sound
+  monitor.scan()
+  expect monitor.readings() == valid(7)
+}
+
+test "a reading doesn't count if any of its chip's conversions is missing" {
+  Bus.chips[0].commands_to_miss =
+    List.filled(3, each(protocol.Command.measure, :pull_up, :pull_down))
+  var monitor = Monitor(layout)
+  monitor.scan()
+  expect monitor.readings() == invalid(4, :no_answer) + valid(3)
+}

@@ -4,8 +4,16 @@ must only panic explicitly
 
 import ../protocol { Millivolts }
 
+pub type Wire = sound | loose | broken
+
 // Why a cell has no reading that can be believed.
-pub type Fault = not_scanned | no_answer | not_paused | stuck_resistor
+pub type Fault =
+  | not_scanned
+  | no_answer  // Its chip sent nothing that could be used.
+  | not_paused  // A resistor somewhere in the chain may have been on, so nothing was measured.
+  | stuck_resistor  // Its own resistor won't turn off.
+  | bad_wire(Wire, Wire)  // These are the wires to its negative and positive terminals.
+  | unsteady  // Its wires failed one of two tests. A load switched, or a wire makes and breaks.
 
 pub type Reading = valid(Millivolts) | invalid(Fault)
 

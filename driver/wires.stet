@@ -1,0 +1,167 @@
+// Finds bad sense wires with the chips' test currents.
+//
+// A cell holds a sound wire's input still. An input whose wire is loose or broken rises when a
+// current pulls it up and falls when one pulls it down, and the distance between the two is its
+// swing. Only swings count, so a dead cell, which reads nothing either way, isn't taken for a wire.
+
+must only panic explicitly
+
+import ../protocol { CellCount, Millivolts, channels_per_chip, full_scale }
+import ./cells { Channel, Fault, Wire }
+import ./link { Link, Sample }
+
+// How much a cell's own voltage may differ between the two conversions.
+const ripple = 25
+
+// With a test current of 100 uA, a wire swings by 200 mV for each kilohm.
+const loose_swing = 200
+const broken_swing = 1500
+
+const wires_per_chip = channels_per_chip + 1
+
+// Wire n is below a chip's cell n, and above its cell n - 1.
+type Wires = [Wire; wires_per_chip]
+type Swings = [Int; wires_per_chip]
+type Voltages = [Millivolts; channels_per_chip]
+
+// Each list has an item for each chip.
+pub type WireTester {
+  pulled_up: List<Sample?>,
+  pulled_down: List<Sample?>,
+  first: List<Wires?>,
+  second: List<Wires?>,
+  pub readonly chip_count: Size,
+}
+  where pulled_up.size == chip_count,
+    pulled_down.size == chip_count,
+    first.size == chip_count,
+    second.size == chip_count
+
+pub fn WireTester.new(chip_count: Size) -> WireTester {
+  WireTester {
+    pulled_up: List.filled(chip_count, none),
+    pulled_down: List.filled(chip_count, none),
+    first: List.filled(chip_count, none),
+    second: List.filled(chip_count, none),
+    chip_count,
+  }
+}
+
+// Tests every wire. A load that switches on between the two conversions looks like a swing, so a
+// test that finds one is repeated.
+pub fn WireTester.run(edit self, edit link: Link) {
+  require link.chips.size == @chip_count
+
+  @pull_both_ways(edit link)
+  for at in 0..@chip_count { @first[at] = @grade_chip(at, link.chips[at].cell_count) }
+  if @first.any(found => found is some(wires) and wires.any(wire => wire is not :sound)) {
+    @pull_both_ways(edit link)
+    for at in 0..@chip_count { @second[at] = @grade_chip(at, link.chips[at].cell_count) }
+  } else {
+    @second[..].copy_from(@first)
+  }
+}
+
+// Returns what the latest run found wrong with a cell's two wires. A wire is only blamed if both
+// tests found it bad, and a cell is only believed if neither did.
+pub fn WireTester.fault(self, chip: Size, channel: Channel) -> Fault? {
+  require chip < @chip_count
+
+  first = @first[chip] else return :no_answer
+  second = @second[chip] else return :no_answer
+  negative = milder(first[channel], second[channel])
+  positive = milder(first[channel + 1], second[channel + 1])
+  if negative is not :sound or positive is not :sound { return :bad_wire(negative, positive) }
+  is_steady = first[channel] == second[channel] and first[channel + 1] == second[channel + 1]
+  if is_steady { none } else { :unsteady }
+}
+
+fn milder(a: Wire, b: Wire) -> Wire {
+  if Int(a) < Int(b) { a } else { b }
+}
+
+fn WireTester.pull_both_ways(edit self, edit link: Link) {
+  require link.chips.size == @chip_count
+
+  link.convert(:pull_up, edit @pulled_up[..])
+  link.convert(:pull_down, edit @pulled_down[..])
+}
+
+fn WireTester.grade_chip(self, chip: Size, cell_count: CellCount) -> Wires? {
+  require chip < @chip_count
+
+  grade((try @pulled_up[chip]).millivolts, (try @pulled_down[chip]).millivolts, cell_count)
+}
+
+fn grade(up: Voltages, down: Voltages, cell_count: CellCount) -> Wires {
+  // With the whole plug out, the inputs move together and every cell reads nothing. The cells can't
+  // all be dead, since they power the chip that's answering.
+  is_unplugged =
+    up[..cell_count].all(it => it <= ripple) and down[..cell_count].all(it => it <= ripple)
+  swings = least_swings(up, down, cell_count)
+  var wires = [Wire.sound; wires_per_chip]
+  for at in 0..=cell_count {
+    if is_unplugged or swings[at] >= broken_swing {
+      wires[at] = :broken
+    } else if swings[at] >= loose_swing {
+      wires[at] = :loose
+    }
+  }
+
+  wires
+}
+
+// Returns how far each input must have swung. A cell's two readings differ by the swing of the wire
+// above it, less that of the wire below. So a swing is carried from wire to wire, once in each
+// direction, which finds the middle of a row of broken wires too. Nothing is carried past a reading
+// at full scale, if the true voltage could have canceled it.
+fn least_swings(up: Voltages, down: Voltages, cell_count: CellCount) -> Swings {
+  // No swing is overstated, so a sound wire shows none.
+  claim every actual: Swings {
+    if explains(actual, up, down, cell_count) { is_within(result, actual) }
+  }
+
+  var swings = [0; wires_per_chip], carried = 0
+  for cell in 0..cell_count {
+    invariant 0 <= carried <= cell * full_scale
+    invariant every actual: Swings {
+      if explains(actual, up, down, cell_count) {
+        carried <= actual[cell] and is_within(swings, actual)
+      }
+    }
+
+    carried = carry(carried, up[cell], down[cell])
+    swings[cell + 1] = carried
+  }
+
+  carried = 0
+  for cell in reverse 0..cell_count {
+    invariant 0 <= carried <= (cell_count - cell) * full_scale
+    invariant every actual: Swings {
+      if explains(actual, up, down, cell_count) {
+        carried <= actual[cell] and is_within(swings, actual)
+      }
+    }
+
+    carried = carry(carried, down[cell], up[cell])
+    swings[cell] = max(swings[cell], carried)
+  }
+
+  swings
+}
+
+fn carry(swing: Size, gain: Millivolts, loss: Millivolts) -> Int {
+  if loss == full_scale { 0 } else { max(0, swing + gain - loss - ripple) }
+}
+
+// Whether inputs that really swung this far could have given these readings.
+spec fn explains(actual: Swings, up: Voltages, down: Voltages, cell_count: CellCount) -> Bool {
+  (every at in 0..wires_per_chip { actual[at] >= 0 }) and every cell in 0..cell_count {
+    error = (up[cell] - down[cell]) - (actual[cell + 1] - actual[cell])
+    (error <= ripple or down[cell] == full_scale) and (error >= -ripple or up[cell] == full_scale)
+  }
+}
+
+spec fn is_within(swings: Swings, limits: Swings) -> Bool {
+  every at in 0..wires_per_chip { swings[at] <= limits[at] }
+}
