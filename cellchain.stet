@@ -6,6 +6,7 @@ pub module
 must only panic explicitly
 
 import ./driver/cells
+import ./driver/charging
 import ./driver/link { Link, Pause, Sample }
 import ./driver/settings
 import ./driver/wires { WireTester }
@@ -14,10 +15,20 @@ import ./protocol { Bus, CellCount }
 pub type Channel = cells.Channel
 
 pub type Cell = cells.Cell
+pub type Charging = charging.Charging
 pub type Fault = cells.Fault
+pub type Limits = settings.Limits
 pub type Reading = cells.Reading
+pub type Refusal = charging.Refusal
 pub type Wire = cells.Wire
 pub type Timing = settings.Timing
+
+// Typical limits for two chemistries. A cell's data sheet has the last word.
+pub const lifepo4: Limits = Limits { lowest: 2500, highest: 3650 }
+pub const nmc: Limits = Limits { lowest: 2800, highest: 4200 }
+
+// An unused channel is wired to its neighbor, so one that reads more than this has a cell on it.
+const most_on_unused_channel = 500
 
 pub data NoChips {}
 
@@ -29,7 +40,15 @@ NoChips is Shown {
 pub unique type Monitor {
   // The latest scan's findings, starting at the battery's negative end.
   pub readonly cells: List<Cell>,
-  timing: Timing,
+
+  // When the latest measurement began. No valid reading is older than this.
+  pub readonly measured_at: Duration = 0s,
+
+  // True if the chain has more chips than were listed, or a voltage on a channel that should be
+  // unused.
+  pub readonly has_unlisted_cells: Bool = false,
+  pub readonly limits: Limits,
+  pub readonly timing: Timing,
   link: Link,
   samples: List<Sample?>,
   tester: WireTester,
@@ -43,8 +62,11 @@ pub unique type Monitor {
 
 // `cells_per_chip` starts at the battery's negative end. Each chip's cells are on its lowest
 // channels.
-pub fn Monitor.new(cells_per_chip: [CellCount], timing: Timing = Timing {}) -> Monitor fails NoChips
-    uses protocol.Bus {
+pub fn Monitor.new(
+  cells_per_chip: [CellCount],
+  limits: Limits,
+  timing: Timing = Timing {},
+) -> Monitor fails NoChips uses protocol.Bus {
   if cells_per_chip.is_empty() { fail NoChips {} }
   var all_cells = List<Cell>()
   for chip, cell_count in cells_per_chip {
@@ -53,6 +75,7 @@ pub fn Monitor.new(cells_per_chip: [CellCount], timing: Timing = Timing {}) -> M
 
   Monitor {
     cells: all_cells,
+    limits,
     timing,
     link: Link(cells_per_chip),
     samples: List.filled(cells_per_chip.size, none),
@@ -74,6 +97,30 @@ pub fn Monitor.scan(edit self) uses protocol.Bus {
 
   Bus.wait(@timing.settle)
   @measure()
+}
+
+// Ask this after each scan, and turn the charger off at the time it gives unless a later answer has
+// extended that. It sends nothing on the bus.
+pub fn Monitor.charging(self) -> Charging uses protocol.Bus {
+  // Charging is allowed exactly when every cell has a fresh, valid reading within its limits.
+  claim last Bus.now returned now
+    and (result is :allowed_until(_))
+      == (@cells.all(cell => charging.is_within_limits(cell, @limits))
+        and not @has_unlisted_cells
+        and @measured_at <= now < @measured_at + @timing.max_age)
+
+  claim if result is :allowed_until(end) { end == @measured_at + @timing.max_age }
+
+  now = Bus.now()
+  if charging.first_objection(@cells, @limits) is some(refusal) { return :refused(refusal) }
+  if @has_unlisted_cells { return :refused(:unlisted_cells) }
+  if not @is_fresh(now) { return :refused(:stale) }
+  :allowed_until(@measured_at + @timing.max_age)
+}
+
+// If the clock has gone back, nothing is known about the readings' age.
+fn Monitor.is_fresh(self, now: Duration) -> Bool {
+  @measured_at <= now < @measured_at + @timing.max_age
 }
 
 // A chip that doesn't answer may still be draining, which would disturb the next chip's cells too.
@@ -100,7 +147,9 @@ fn Monitor.record_failed_pause(edit self, has_timed_out: Bool) {
 // have passed a test. That comes second, so that it catches a wire that broke just before the
 // reading.
 fn Monitor.measure(edit self) {
+  @measured_at = Bus.now()
   @link.convert(:measure, edit @samples[..])
+  @has_unlisted_cells = @link.has_extra_chip or @has_voltage_on_unused_channel()
   @tester.run(edit @link)
   for edit cell in @cells {
     cell.reading = match (@samples[cell.chip], @tester.fault(cell.chip, cell.channel)) {
@@ -109,4 +158,13 @@ fn Monitor.measure(edit self) {
       (some(sample), none) => :valid(sample.millivolts[cell.channel])
     }
   }
+}
+
+fn Monitor.has_voltage_on_unused_channel(self) -> Bool {
+  for at, chip in @link.chips {
+    sample = @samples[at] else continue
+    if sample.millivolts[chip.cell_count..].any(it => it > most_on_unused_channel) { return true }
+  }
+
+  false
 }

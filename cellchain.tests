@@ -4,6 +4,14 @@ const layout: List<CellCount> = [4, 3]
 
 with Bus = Battery(layout, 3300.0)
 
+fn new_monitor(cells_per_chip: [CellCount] = layout) -> Monitor { Monitor(cells_per_chip, lifepo4) }
+
+fn scanned(cells_per_chip: [CellCount] = layout) -> Monitor {
+  var monitor = new_monitor(cells_per_chip)
+  monitor.scan()
+  monitor
+}
+
 fn Monitor.readings(self) -> List<Reading> { @cells.map(cell => cell.reading) }
 fn valid(count: Size) -> List<Reading> { List.filled(count, :valid(3300)) }
 fn invalid(count: Size, fault: Fault) -> List<Reading> { List.filled(count, :invalid(fault)) }
@@ -16,11 +24,11 @@ fn leave_a_resistor_on() {
   expect Bus.draining() == [4]
 }
 
-test "a chain has to have a chip" { expect Monitor([]) fails NoChips {} }
+test "a chain has to have a chip" { expect new_monitor([]) fails NoChips {} }
 
 test "a scan reads each cell from its own chip and channel" {
   for i in 0..7 { Bus.cells[i].millivolts = 3000.0 + F64(i) }
-  var monitor = Monitor(layout)
+  var monitor = new_monitor()
   expect monitor.readings() == invalid(7, :not_scanned)
   monitor.scan()
   for i, cell in monitor.cells {
@@ -30,24 +38,21 @@ test "a scan reads each cell from its own chip and channel" {
 
 test "draining is stopped, and the wires recover, before anything is measured" {
   leave_a_resistor_on()
-  var monitor = Monitor(layout)
-  monitor.scan()
+  var monitor = scanned()
   expect monitor.readings() == valid(7) and Bus.spoiled_conversions == 0
 }
 
 test "nothing is measured while a chip keeps missing the pause" {
   leave_a_resistor_on()
   Bus.chips[1].commands_to_miss = [:pause, :pause, :pause]
-  var monitor = Monitor(layout)
-  monitor.scan()
+  var monitor = scanned()
   expect monitor.readings() == invalid(7, :not_paused) and Bus.spoiled_conversions == 0
 }
 
 test "cells before a cut are read once those beyond it must have stopped draining" {
   leave_a_resistor_on()
   Bus.cut_after = 1
-  var monitor = Monitor(layout)
-  monitor.scan()
+  var monitor = scanned()
   expect monitor.readings() == invalid(4, :not_paused) + invalid(3, :no_answer)
   Bus.wait(protocol.drain_timeout)
   monitor.scan()
@@ -55,8 +60,7 @@ test "cells before a cut are read once those beyond it must have stopped drainin
 }
 
 test "a stuck resistor is named, and no earlier reading outlives it" {
-  var monitor = Monitor(layout)
-  monitor.scan()
+  var monitor = scanned()
   Bus.wait(protocol.drain_timeout)
   Bus.cells[5].is_resistor_stuck = true
   monitor.scan()
@@ -65,8 +69,7 @@ test "a stuck resistor is named, and no earlier reading outlives it" {
 }
 
 test "a wire that has just broken spoils the cells on both sides, and no others" {
-  var monitor = Monitor(layout)
-  monitor.scan()
+  var monitor = scanned()
   Bus.chips[1].wires[1] = :broken
   monitor.scan()
   expect monitor.readings()
@@ -83,7 +86,55 @@ test "a wire that has just broken spoils the cells on both sides, and no others"
 test "a reading doesn't count if any of its chip's conversions is missing" {
   Bus.chips[0].commands_to_miss =
     List.filled(3, each(protocol.Command.measure, :pull_up, :pull_down))
-  var monitor = Monitor(layout)
-  monitor.scan()
+  var monitor = scanned()
   expect monitor.readings() == invalid(4, :no_answer) + valid(3)
+}
+
+test "charging is refused before the first scan" {
+  expect new_monitor().charging() == :refused(:no_reading(0))
+}
+
+test "charging is allowed at each limit, and refused just past it" {
+  cell = each(0, 6)
+  for millivolts in [2500.0, 3650.0] {
+    Bus.cells[cell].millivolts = millivolts
+    expect scanned().charging() is :allowed_until(_)
+  }
+
+  Bus.cells[cell].millivolts = 2499.0
+  expect scanned().charging() == :refused(:too_low(cell))
+  Bus.cells[cell].millivolts = each(3651.0, 9000.0)
+  expect scanned().charging() == :refused(:too_high(cell))
+}
+
+test "charging stops when the readings get old, counting from before they were taken" {
+  monitor = scanned()
+  :allowed_until(end) = monitor.charging() else panic("refused")
+  expect end < Bus.now() + 2s - 3 * protocol.conversion_time
+  Bus.wait(end - Bus.now() - 1us)
+  expect monitor.charging() == :allowed_until(end)
+  Bus.wait(1us)
+  expect monitor.charging() == :refused(:stale)
+}
+
+test "readings from the future aren't fresh" {
+  monitor = scanned()
+  Bus.now.answer_next(0s)
+  expect monitor.charging() == :refused(:stale)
+}
+
+test "a broken wire that hides an overcharged cell stops charging" {
+  Bus.chips[0].wires[4] = :broken
+  Bus.cells[3].millivolts = 3900.0
+  expect scanned().charging() == :refused(:no_reading(3))
+}
+
+test "charging is refused if the battery has cells that weren't listed" {
+  expect scanned([4]).charging() == :refused(:unlisted_cells)
+  expect scanned([4, 2]).charging() == :refused(:unlisted_cells)
+}
+
+test "charging is refused if cells that were listed aren't there" {
+  expect scanned([4, 4]).charging() == :refused(:too_low(7))
+  expect scanned([4, 3, 1]).charging() is :refused(:no_reading(_))
 }

@@ -1,0 +1,46 @@
+// Decides whether the battery may be charged.
+
+must only panic explicitly
+
+import ./cells { Cell }
+import ./settings { Limits }
+
+// A time is on the clock of `Bus.now`.
+pub type Charging = allowed_until(Duration) | refused(Refusal)
+
+// A number is the first cell that has the problem.
+pub type Refusal =
+  | no_reading(Size)
+  | too_low(Size)
+  | too_high(Size)
+  | unlisted_cells  // The chain has cells that the Monitor wasn't told of, and so doesn't watch.
+  | stale
+
+Refusal is Shown {
+  fn text(self) -> Text {
+    match self {
+      :no_reading(cell) => "cell {cell} has no valid reading"
+      :too_low(cell) => "cell {cell} is under its lower limit"
+      :too_high(cell) => "cell {cell} is over its upper limit"
+      :unlisted_cells => "the chain has more cells than were listed"
+      :stale => "the readings are too old"
+    }
+  }
+}
+
+// Returns what the first cell that forbids charging has wrong with it.
+pub fn first_objection(all_cells: [Cell], limits: Limits) -> Refusal? {
+  claim (result is none) == all_cells.all(cell => is_within_limits(cell, limits))
+
+  for at, cell in all_cells {
+    :valid(millivolts) = cell.reading else return :no_reading(at)
+    if millivolts < limits.lowest { return :too_low(at) }
+    if millivolts > limits.highest { return :too_high(at) }
+  }
+
+  none
+}
+
+pub spec fn is_within_limits(cell: Cell, limits: Limits) -> Bool {
+  cell.reading is :valid(millivolts) and limits.lowest <= millivolts <= limits.highest
+}
