@@ -7,6 +7,7 @@ must only panic explicitly
 
 import ./driver/cells
 import ./driver/charging
+import ./driver/diagnosis
 import ./driver/link { Link, Pause, Sample }
 import ./driver/settings
 import ./driver/wires { WireTester }
@@ -16,6 +17,7 @@ pub type Channel = cells.Channel
 
 pub type Cell = cells.Cell
 pub type Charging = charging.Charging
+pub type Diagnosis = diagnosis.Diagnosis
 pub type Fault = cells.Fault
 pub type Limits = settings.Limits
 pub type Reading = cells.Reading
@@ -117,6 +119,9 @@ pub fn Monitor.charging(self) -> Charging uses protocol.Bus {
   if not @is_fresh(now) { return :refused(:stale) }
   :allowed_until(@measured_at + @timing.max_age)
 }
+
+// Returns a diagnosis for each cell, as of the latest scan.
+pub fn Monitor.diagnose(self) -> List<Diagnosis> { diagnosis.diagnose(@cells, @limits) }
 
 // If the clock has gone back, nothing is known about the readings' age.
 fn Monitor.is_fresh(self, now: Duration) -> Bool {

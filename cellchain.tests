@@ -138,3 +138,23 @@ test "charging is refused if cells that were listed aren't there" {
   expect scanned([4, 4]).charging() == :refused(:too_low(7))
   expect scanned([4, 3, 1]).charging() is :refused(:no_reading(_))
 }
+
+test "a bad cell and a bad wire in the same battery are told apart" {
+  Bus.cells[0].millivolts = 0.0
+  Bus.cells[2].millivolts = 2900.0
+  Bus.chips[1].wires[3] = :loose(5000.0)
+
+  // By the second scan, an input without its wire would read as a dead cell.
+  Bus.chips[1].wires[1] = :broken
+  var monitor = scanned()
+  monitor.scan()
+  expect monitor.diagnose() == [
+    :dead,
+    :good,
+    :weak,
+    :good,
+    :unmeasured(:bad_wire(:sound, :broken)),
+    :unmeasured(:bad_wire(:broken, :sound)),
+    :unmeasured(:bad_wire(:sound, :loose)),
+  ]
+}

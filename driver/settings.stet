@@ -7,6 +7,9 @@ pub data Limits {
   // A cell is within its limits from `lowest` to `highest`, including both.
   lowest: Millivolts,
   highest: Millivolts,
+
+  // A cell that's further than this from the typical one is reported as weak or high.
+  tolerance: Millivolts = 150,
 } where 0 < lowest < highest < protocol.full_scale
 
 pub data Timing {
