@@ -26,8 +26,8 @@ pub type Wire = cells.Wire
 pub type Timing = settings.Timing
 
 // Typical limits for two chemistries. A cell's data sheet has the last word.
-pub const lifepo4: Limits = Limits { lowest: 2500, highest: 3650 }
-pub const nmc: Limits = Limits { lowest: 2800, highest: 4200 }
+pub const lifepo4: Limits = Limits { lowest: 2500, highest: 3650, drain_above: 3400 }
+pub const nmc: Limits = Limits { lowest: 2800, highest: 4200, drain_above: 3900 }
 
 // An unused channel is wired to its neighbor, so one that reads more than this has a cell on it.
 const most_on_unused_channel = 500

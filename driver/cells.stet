@@ -20,4 +20,11 @@ pub type Reading = valid(Millivolts) | invalid(Fault)
 pub type Channel = Int where 0 <= it < protocol.channels_per_chip
 
 // Chips and channels are counted from 0, starting at the battery's negative end.
-pub data Cell { chip: Size, channel: Channel, reading: Reading = :invalid(:not_scanned) }
+pub data Cell {
+  chip: Size,
+  channel: Channel,
+  reading: Reading = :invalid(:not_scanned),
+
+  // Whether the latest scan chose to drain it.
+  is_draining: Bool = false,
+}

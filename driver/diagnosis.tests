@@ -1,6 +1,6 @@
 fn of_voltages(voltages: [Millivolts]) -> List<Diagnosis> {
   all_cells = voltages.map(it => Cell { chip: 0, channel: 0, reading: :valid(it) })
-  diagnose(all_cells, Limits { lowest: 2500, highest: 3650 })
+  diagnose(all_cells, Limits { lowest: 2500, highest: 3650, drain_above: 3400 })
 }
 
 test of_voltages {

@@ -8,9 +8,25 @@ pub data Limits {
   lowest: Millivolts,
   highest: Millivolts,
 
+  // Only a cell above this is drained. Lower down, voltage says little about charge, and the energy
+  // is needed.
+  drain_above: Millivolts,
+
+  // A cell is only drained if it's more than this above the lowest. Keep it above the chips' error.
+  margin: Millivolts = 15,
+
   // A cell that's further than this from the typical one is reported as weak or high.
   tolerance: Millivolts = 150,
 } where 0 < lowest < highest < protocol.full_scale
+
+// What each chip's board can take. The allowance falls evenly from `warm_celsius`, and is nothing
+// at `hot_celsius`.
+pub data Heat {
+  resistor_ohms: u16,
+  board_milliwatts: u16,
+  warm_celsius: i8 = 50,
+  hot_celsius: i8 = 70,
+} where resistor_ohms > 0, warm_celsius < hot_celsius
 
 pub data Timing {
   // How long the sense wires need to recover once the resistors are off.

@@ -1,0 +1,171 @@
+// Chooses which cells to drain.
+
+must only panic explicitly
+
+import sorted
+import ../protocol { Millivolts, full_scale }
+import ./cells { Cell }
+import ./link { Sample }
+import ./settings { Heat, Limits }
+
+// A board that reads colder than this has a broken thermometer.
+const coldest_celsius = -40
+
+// A cell's rank has its place in the low bits, so that sorting plain numbers orders the cells.
+const place_bits = 48
+
+// Working space, so that choosing doesn't allocate. It has an item for each cell and for each chip.
+pub type Planner { pub readonly ranks: List<Int>, pub readonly heat_left: List<Int> }
+
+pub fn Planner.new(cell_count: Size, chip_count: Size) -> Planner {
+  claim result.ranks.size == cell_count and result.heat_left.size == chip_count
+
+  Planner { ranks: List.filled(cell_count, 0), heat_left: List.filled(chip_count, 0) }
+}
+
+// Goes through the cells from the fullest down, and marks each one for draining unless a neighbor
+// is marked or its board has no heat to spare. A tie goes to the cell nearer the negative end.
+pub fn Planner.choose(
+  edit self,
+  edit all_cells: [Cell],
+  samples: [Sample?],
+  limits: Limits,
+  heat: Heat,
+) {
+  require @ranks.size == all_cells.size, @heat_left.size == samples.size
+  require every cell in all_cells { cell.chip < samples.size }
+  proved require every cell in all_cells { not cell.is_draining }
+  claim spares_lowest(all_cells, limits)
+  claim keeps_neighbors_apart(all_cells)
+  claim keeps_heat_limits(all_cells, samples, limits, heat)
+  claim every i in 0..all_cells.size {
+    all_cells[i] == Cell { ..old all_cells[i], is_draining: all_cells[i].is_draining }
+  }
+
+  claim never allocates
+
+  lowest = lowest_voltage(all_cells, limits) else return
+  threshold = max(limits.drain_above, lowest + limits.margin)
+  for chip, sample in samples {
+    invariant every done in 0..chip { 0 <= @heat_left[done] <= heat_limit(samples[done], heat) }
+
+    @heat_left[chip] = if sample is some(found) { allowance(found.celsius, heat) } else { 0 }
+  }
+
+  for at, cell in all_cells {
+    @ranks[at] = ((full_scale - voltage(cell)) << place_bits) + at
+  }
+
+  sorted.sort_unstable(edit @ranks[..], (a, b) => a < b)
+  for rank in @ranks {
+    invariant every chip in 0..samples.size {
+      @heat_left[chip] >= 0
+        and board_heat(all_cells, chip, limits) + @heat_left[chip]
+          <= heat_limit(samples[chip], heat)
+    }
+
+    at = rank & ((1 << place_bits) - 1)
+    cell = all_cells.get(at) else panic("a rank holds a cell's place")
+    if voltage(cell) <= threshold { break }
+    if is_draining(all_cells, at - 1) or is_draining(all_cells, at + 1) { continue }
+
+    // The charger may lift the cell to its limit before the next scan.
+    peak = max(voltage(cell), limits.highest)
+    if peak * peak > @heat_left[cell.chip] { continue }
+    @heat_left[cell.chip] -= peak * peak
+    all_cells[at].is_draining = true
+  }
+}
+
+// Returns none unless every cell's voltage is known, and none is under its limit. Matching the
+// others to such a cell would only empty the battery.
+fn lowest_voltage(all_cells: [Cell], limits: Limits) -> Millivolts? {
+  claim if result is some(lowest) {
+    all_cells.all(cell => cell.reading is :valid(_))
+      and all_cells.any(cell => cell.reading == :valid(lowest))
+  }
+
+  var lowest: Millivolts? = none
+  for cell in all_cells {
+    :valid(millivolts) = cell.reading else return none
+    if millivolts < limits.lowest or millivolts == full_scale { return none }
+    if millivolts < (lowest else full_scale) { lowest = millivolts }
+  }
+
+  lowest
+}
+
+fn voltage(cell: Cell) -> Millivolts {
+  :valid(millivolts) = cell.reading else panic("every reading was found to be valid")
+  millivolts
+}
+
+fn is_draining(all_cells: [Cell], at: Int) -> Bool {
+  all_cells.get(at) is some(cell) and cell.is_draining
+}
+
+// Heat is counted in square millivolts across a resistor, so that nothing has to be rounded. A
+// milliwatt is 1000 of those for each ohm.
+fn allowance(celsius: i8, heat: Heat) -> Int {
+  claim 0 <= result <= heat.board_milliwatts * heat.resistor_ohms * 1000
+  claim if celsius < coldest_celsius or celsius >= heat.hot_celsius { result == 0 }
+
+  full: Int = heat.board_milliwatts * heat.resistor_ohms * 1000
+  if celsius < coldest_celsius or celsius >= heat.hot_celsius { return 0 }
+  if celsius <= heat.warm_celsius { return full }
+  full * (Int(heat.hot_celsius) - celsius) / (Int(heat.hot_celsius) - heat.warm_celsius)
+}
+
+// A cell is only drained if every cell was read, and another is lower by more than the margin.
+pub spec fn spares_lowest(all_cells: [Cell], limits: Limits) -> Bool {
+  every cell in all_cells {
+    if cell.is_draining {
+      (every other in all_cells { other.reading is :valid(_) })
+        and cell.reading is :valid(millivolts)
+        and any other in all_cells {
+          other.reading is :valid(lower) and lower + limits.margin < millivolts
+        }
+    }
+  }
+}
+
+pub spec fn keeps_neighbors_apart(all_cells: [Cell]) -> Bool {
+  every i in 1..all_cells.size {
+    not (all_cells[i - 1].is_draining and all_cells[i].is_draining)
+  }
+}
+
+// Each board stays within its milliwatts, and drains nothing unless it's known to be below hot.
+pub spec fn keeps_heat_limits(
+  all_cells: [Cell],
+  samples: [Sample?],
+  limits: Limits,
+  heat: Heat,
+) -> Bool {
+  every chip in 0..samples.size {
+    board_heat(all_cells, chip, limits) <= heat_limit(samples[chip], heat)
+  }
+}
+
+spec fn heat_limit(sample: Sample?, heat: Heat) -> Int {
+  is_cool = sample is some(found) and coldest_celsius <= found.celsius < heat.hot_celsius
+  if is_cool { heat.board_milliwatts * heat.resistor_ohms * 1000 } else { 0 }
+}
+
+spec fn board_heat(all_cells: [Cell], chip: Int, limits: Limits) -> Int {
+  all_cells.sum(cell => if cell.chip == chip and cell.is_draining {
+    peak_heat(cell, limits)
+  } else {
+    0
+  })
+}
+
+spec fn peak_heat(cell: Cell, limits: Limits) -> Int {
+  peak = if cell.reading is :valid(millivolts) {
+    max(millivolts, limits.highest)
+  } else {
+    full_scale
+  }
+
+  peak * peak
+}

@@ -1,0 +1,107 @@
+import ./cells { Reading }
+
+const lifepo4: Limits = Limits { lowest: 2500, highest: 3650, drain_above: 3400 }
+
+// A resistor gives off 404 mW at the cells' limit, so this allows three at once.
+const three_resistors: Heat = Heat { resistor_ohms: 33, board_milliwatts: 1300 }
+
+data Board { celsius: i8 = 25, readings: List<Reading> }
+
+fn board(voltages: [Millivolts], celsius: i8 = 25) -> Board {
+  Board { celsius, readings: voltages.map(it => Reading.valid(it)) }
+}
+
+fn chosen(boards: [Board], heat: Heat = three_resistors) -> List<Int> {
+  var all_cells = List<Cell>(), samples = List<Sample?>()
+  for chip, each_board in boards {
+    samples.push(Sample { celsius: each_board.celsius, millivolts: [0; 12] })
+    for channel, reading in each_board.readings { all_cells.push(Cell { chip, channel, reading }) }
+  }
+
+  var planner = Planner(all_cells.size, samples.size)
+  planner.choose(edit all_cells[..], samples, lifepo4, heat)
+  List.filled_by(all_cells.size, i => i).filter(i => all_cells[i].is_draining)
+}
+
+fn on_one_board(voltages: [Millivolts]) -> List<Int> { chosen([board(voltages)]) }
+
+test on_one_board {
+  [3600]                                     => []
+  [3600, 3600, 3600]                         => []
+  [3500, 3515]                               => []
+  [3500, 3516]                               => [1]
+  [3300, 3400]                               => []
+  [3300, 3401]                               => [1]
+  [3450, 3500, 3600, 3500]                   => [2]
+  [3450, 3500, 3500, 3500]                   => [1, 3]
+  [3500, 3450, 3510, 3450, 3520, 3450, 3530] => [2, 4, 6]
+  [3450, 3900]                               => [1]
+  [2500, 3600]                               => [1]
+  [2499, 3600]                               => []
+  [3450, 3600, 3450, 5000]                   => []
+}
+
+test "the fuller of two neighbors on different boards wins" {
+  expect chosen([board([3450, 3550]), board([3600, 3450])]) == [2]
+  expect chosen([board([3450, 3600]), board([3550, 3450])]) == [1]
+}
+
+test "nothing is drained while any cell's voltage is unknown" {
+  expect chosen([board([3450, 3600]), Board { readings: [:invalid(:no_answer)] }]) == []
+}
+
+fn resistors_at(celsius: i8) -> Int {
+  chosen([board([3600, 3450, 3600, 3450, 3600, 3450, 3600], celsius)]).size
+}
+
+test resistors_at {
+  -128 => 0
+  -41  => 0
+  -40  => 3
+  50   => 3
+  55   => 2
+  60   => 1
+  69   => 0
+  70   => 0
+  127  => 0
+}
+
+// Follows the rules as they're worded, one choice at a time, in volts and watts.
+fn plain_choice(boards: [Board], heat: Heat) -> List<Int> {
+  var voltages = List<Int>(), owners = List<Int>()
+  for owner, each_board in boards {
+    for reading in each_board.readings {
+      :valid(millivolts) = reading else return []
+      voltages.push(millivolts)
+      owners.push(owner)
+    }
+  }
+
+  lowest = voltages.min() else return []
+  if lowest < 2500 or voltages.has(5000) { return [] }
+  watts = voltages.map(it => (F64(max(it, 3650)) / 1000.0).powi(2) / F64(heat.resistor_ohms))
+  var picked = List<Int>()
+  loop {
+    candidates = List.filled_by(voltages.size, i => i).filter(i => {
+      celsius = boards[owners[i]].celsius
+      share = if celsius < -40 { 0.0 } else { ((70.0 - F64(celsius)) / 20.0).clamp(0.0, 1.0) }
+      used = picked.filter(other => owners[other] == owners[i]).sum(other => watts[other])
+      voltages[i] > 3400
+        and voltages[i] > lowest + 15
+        and picked.all(other => (other - i).abs() > 1)
+        and used + watts[i] <= share * F64(heat.board_milliwatts) / 1000.0
+    })
+
+    best = candidates.min_by(i => (-voltages[i], i)) else return picked.sorted()
+    picked.push(best)
+  }
+}
+
+type Level = Int where 0 <= it <= 40
+type Levels = List<Level> where 1 <= it.size <= 12
+
+test "the choice agrees with a plain version" (drawn: List<(i8, Levels)>, milliwatts: u16) {
+  heat = Heat { resistor_ohms: 33, board_milliwatts: milliwatts % 3000 }
+  boards = drawn.map(((celsius, levels)) => board(levels.map(level => 3380 + level * 8), celsius))
+  expect chosen(boards, heat) == plain_choice(boards, heat)
+}
