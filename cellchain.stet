@@ -5,6 +5,7 @@ pub module
 
 must only panic explicitly
 
+import ./driver/balance { Planner }
 import ./driver/cells
 import ./driver/charging
 import ./driver/diagnosis
@@ -19,6 +20,7 @@ pub type Cell = cells.Cell
 pub type Charging = charging.Charging
 pub type Diagnosis = diagnosis.Diagnosis
 pub type Fault = cells.Fault
+pub type Heat = settings.Heat
 pub type Limits = settings.Limits
 pub type Reading = cells.Reading
 pub type Refusal = charging.Refusal
@@ -50,16 +52,20 @@ pub unique type Monitor {
   // unused.
   pub readonly has_unlisted_cells: Bool = false,
   pub readonly limits: Limits,
+  pub readonly heat: Heat,
   pub readonly timing: Timing,
   link: Link,
   samples: List<Sample?>,
   tester: WireTester,
+  planner: Planner,
 
   // By this time, the chips' own timers have turned off every resistor that was turned on.
   quiet_at: Duration,
 }
   where samples.size == link.chips.size,
     samples.size == tester.chip_count,
+    samples.size == planner.heat_left.size,
+    cells.size == planner.ranks.size,
     every cell in cells { cell.chip < samples.size }
 
 // `cells_per_chip` starts at the battery's negative end. Each chip's cells are on its lowest
@@ -67,6 +73,7 @@ pub unique type Monitor {
 pub fn Monitor.new(
   cells_per_chip: [CellCount],
   limits: Limits,
+  heat: Heat,
   timing: Timing = Timing {},
 ) -> Monitor fails NoChips uses protocol.Bus {
   if cells_per_chip.is_empty() { fail NoChips {} }
@@ -76,8 +83,10 @@ pub fn Monitor.new(
   }
 
   Monitor {
+    planner: Planner(all_cells.size, cells_per_chip.size),
     cells: all_cells,
     limits,
+    heat,
     timing,
     link: Link(cells_per_chip),
     samples: List.filled(cells_per_chip.size, none),
@@ -88,8 +97,46 @@ pub fn Monitor.new(
   }
 }
 
-// Pauses the draining, reads every cell and tests every wire. Nothing is kept from earlier scans.
+// Pauses the draining, reads every cell, tests every wire, and starts draining the fullest cells.
+// They drain until the next scan, or for `protocol.drain_timeout` at most. Nothing is kept from
+// earlier scans.
 pub fn Monitor.scan(edit self) uses protocol.Bus {
+  // Nothing is measured until the resistors are known to be off, and have been for the settling
+  // time.
+  claim before Link.convert {
+    last Link.pause returned :all_off
+      or (last Link.pause returned :unconfirmed
+        and any Bus.now returned now { now >= old @quiet_at })
+  }
+
+  claim before Link.convert { Link.drain never called }
+  claim before Link.convert {
+    after Link.pause returned _ { Bus.wait(old @timing.settle) called }
+  }
+
+  // The next scan knows how long the resistors may stay on.
+  claim after Link.drain returned _ {
+    last Bus.now returned now and @quiet_at == now + protocol.drain_timeout
+  }
+
+  claim Link.drain called or @quiet_at == old @quiet_at
+
+  // A scan that measures nothing leaves no valid reading, and drains nothing.
+  claim Link.convert called or @cells.all(cell => cell.reading is :invalid(_))
+  claim before Link.drain { Link.convert called }
+
+  // Whatever is sent to the resistors keeps the rules, and there's no other way to them.
+  claim before Link.drain(_, chosen) {
+    balance.spares_lowest(chosen, old @limits) and balance.keeps_neighbors_apart(chosen)
+  }
+
+  claim balance.keeps_heat_limits(@cells, @samples, @limits, @heat)
+  claim never uses Bus.transfer except [Link.pause, Link.convert, Link.drain]
+
+  // However long the chain is, and whatever goes wrong.
+  claim Bus.transfer.calls.size <= 37
+
+  for edit cell in @cells { cell.is_draining = false }
   has_timed_out = Bus.now() >= @quiet_at
   pause = @link.pause()
   if not is_quiet(pause, has_timed_out) {
@@ -99,6 +146,12 @@ pub fn Monitor.scan(edit self) uses protocol.Bus {
 
   Bus.wait(@timing.settle)
   @measure()
+  if @has_unlisted_cells or not @is_fresh(Bus.now()) { return }
+  @planner.choose(edit @cells[..], @samples, @limits, @heat)
+  if @cells.any(cell => cell.is_draining) {
+    @link.drain(@cells)
+    @quiet_at = Bus.now() + protocol.drain_timeout
+  }
 }
 
 // Ask this after each scan, and turn the charger off at the time it gives unless a later answer has
@@ -152,6 +205,8 @@ fn Monitor.record_failed_pause(edit self, has_timed_out: Bool) {
 // have passed a test. That comes second, so that it catches a wire that broke just before the
 // reading.
 fn Monitor.measure(edit self) {
+  claim Bus.transfer.calls.size <= 30
+
   @measured_at = Bus.now()
   @link.convert(:measure, edit @samples[..])
   @has_unlisted_cells = @link.has_extra_chip or @has_voltage_on_unused_channel()

@@ -1,10 +1,13 @@
 import ./simulator { Battery }
 
 const layout: List<CellCount> = [4, 3]
+const heat: Heat = Heat { resistor_ohms: 33, board_milliwatts: 1300 }
 
 with Bus = Battery(layout, 3300.0)
 
-fn new_monitor(cells_per_chip: [CellCount] = layout) -> Monitor { Monitor(cells_per_chip, lifepo4) }
+fn new_monitor(cells_per_chip: [CellCount] = layout) -> Monitor {
+  Monitor(cells_per_chip, lifepo4, heat)
+}
 
 fn scanned(cells_per_chip: [CellCount] = layout) -> Monitor {
   var monitor = new_monitor(cells_per_chip)
@@ -157,4 +160,71 @@ test "a bad cell and a bad wire in the same battery are told apart" {
     :unmeasured(:bad_wire(:broken, :sound)),
     :unmeasured(:bad_wire(:sound, :loose)),
   ]
+}
+
+fn Battery.set_voltages(edit self, voltages: [Int]) {
+  for i, millivolts in voltages { @cells[i].millivolts = F64(millivolts) }
+}
+
+test "the chosen cells drain until the next scan, which isn't misled by them" {
+  Bus.set_voltages([3500, 3450, 3550, 3600, 3590, 3450, 3520])
+  var monitor = scanned()
+  expect Bus.draining() == [0, 3, 6]
+  expect monitor.cells.map(cell => cell.is_draining)
+    == [true, false, false, true, false, false, true]
+  readings = monitor.readings()
+  Bus.wait(1s)
+  monitor.scan()
+  expect monitor.readings() == readings and Bus.spoiled_conversions == 0
+}
+
+test "a chip that misses a new choice doesn't keep its old one" {
+  Bus.set_voltages([3450, 3450, 3450, 3600, 3550, 3450, 3450])
+  var monitor = scanned()
+  Bus.cells[4].millivolts = 3640.0
+  Bus.chips[0].commands_to_miss = [:pause, :drain]
+  monitor.scan()
+  expect Bus.draining() == [4] and Bus.neighbor_clashes == 0
+}
+
+test "a cut during draining delays the readings until the chips beyond it have timed out" {
+  var monitor = new_monitor()
+  Bus.wait(1h)
+  Bus.set_voltages([3450, 3450, 3450, 3450, 3600, 3450, 3450])
+  monitor.scan()
+  Bus.cut_after = 1
+  for _ in 0..4 {
+    Bus.wait(700ms)
+    monitor.scan()
+    expect monitor.charging() is :refused(_)
+  }
+
+  expect monitor.cells[3].reading == :valid(3450) and Bus.spoiled_conversions == 0
+}
+
+test "nothing is drained with a bad wire, unlisted cells or old readings" {
+  Bus.set_voltages([3600, 3450, 3450, 3450, 3450, 3450, 3450])
+  _ = scanned([4, 2])
+  expect Bus.draining() == []
+  var slow = Monitor(layout, lifepo4, heat, Timing { max_age: 1ms })
+  slow.scan()
+  expect Bus.draining() == []
+  Bus.chips[1].wires[2] = :broken
+  _ = scanned()
+  expect Bus.draining() == []
+}
+
+test "a board with a broken thermometer drains nothing, and the others carry on" {
+  Bus.set_voltages([3600, 3450, 3450, 3450, 3450, 3600, 3450])
+  Bus.chips[0].has_broken_thermometer = true
+  expect scanned().charging() is :allowed_until(_) and Bus.draining() == [5]
+}
+
+test "a healthy scan takes 93 bytes a chip, plus 32" {
+  chip_count = each(1, 2, 16)
+  long = List<CellCount>.filled(chip_count, 12)
+  var battery = Battery(long, 3450.0)
+  battery.cells[11].millivolts = 3600.0
+  with Bus = edit battery { _ = scanned(long) }
+  expect battery.bytes_moved == 93 * chip_count + 32 and battery.draining() == [11]
 }

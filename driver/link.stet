@@ -3,6 +3,7 @@
 must only panic explicitly
 
 import ../protocol { Bus, CellCount, Command, Millivolts }
+import ./cells { Cell }
 
 // How often a step is tried before the chips that haven't done it are given up on for this scan.
 const max_attempts = 3
@@ -43,6 +44,7 @@ pub fn Link.new(cells_per_chip: [CellCount]) -> Link {
 
 // Turns every resistor off, and asks each chip whether it has.
 pub fn Link.pause(edit self) -> Pause {
+  claim Bus.transfer.calls.size <= 2 * max_attempts
   claim if result is :all_off {
     every chip in @chips { chip.conducting == 0 }
   }
@@ -85,6 +87,7 @@ fn Link.read_status(edit self) {
 pub fn Link.convert(edit self, command: Command, edit samples: [Sample?]) {
   require command is :measure | :pull_up | :pull_down
   require samples.size == @chips.size
+  claim Bus.transfer.calls.size <= 2 * max_attempts
 
   for _ in 0..max_attempts {
     send(command)
@@ -127,6 +130,31 @@ fn Chip.accept(edit self, block: [u8]) -> Sample? {
   }
 
   Sample { celsius: i8.wrap(block[1]), millivolts }
+}
+
+// Turns on the resistors of the cells that are marked. It follows a pause, so a chip that misses
+// its block leaves its resistors off, and can't mix an earlier choice with this one.
+pub fn Link.drain(edit self, all_cells: [Cell]) {
+  require every cell in all_cells { cell.chip < @chips.size }
+
+  size = protocol.switch_block_size
+  start = protocol.command_size
+  end = start + @chips.size * size
+  @buffer[..start].copy_from(frame(:drain))
+  @buffer[start..end].fill(0)
+  for cell in all_cells {
+    if not cell.is_draining { continue }
+    at = start + cell.chip * size
+    @buffer[..].store_be16(at, @buffer.load_be16(at) | (u16(1) << cell.channel))
+  }
+
+  for chip in 0..@chips.size {
+    at = start + chip * size
+    protocol.seal(edit @buffer[at..at + size])
+  }
+
+  var no_reply = [u8(0); 0]
+  Bus.transfer(@buffer[..end], edit no_reply)
 }
 
 fn frame(command: Command) -> [u8; protocol.command_size] {
