@@ -210,7 +210,7 @@ fn Monitor.measure(edit self) {
   @measured_at = Bus.now()
   @link.convert(:measure, edit @samples[..])
   @has_unlisted_cells = @link.has_extra_chip or @has_voltage_on_unused_channel()
-  @tester.run(edit @link)
+  @tester.run(edit @link, @samples)
   for edit cell in @cells {
     cell.reading = match (@samples[cell.chip], @tester.fault(cell.chip, cell.channel)) {
       (_, some(fault)) => :invalid(fault)

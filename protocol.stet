@@ -40,6 +40,10 @@ pub const full_scale = 5000
 
 pub type Millivolts = Int where 0 <= it <= full_scale
 
+// A chip runs from its own cells, through wires that are separate from the sense wires. It's
+// silent, and passes nothing along, unless they add up to this many millivolts.
+pub const least_supply = 1000
+
 pub const conversion_time = 4ms
 
 // A chip turns its resistors off by itself, no later than this after the command that set them.

@@ -17,9 +17,6 @@ const recovery_time = 20ms
 
 const test_milliamps = 0.1
 
-// A chip runs from its own cells, through wires that are separate from the sense wires.
-const least_supply_millivolts = 1000.0
-
 const resistor_ohms = 33.0
 const board_celsius_per_watt = 20.0
 const board_time_constant = 60s
@@ -127,7 +124,7 @@ pub Battery is Bus {
     @move_bytes(request.size)
     if parse_command(request) is some(command) {
       for at in 0..min(@chips.size, @cut_after else @chips.size) {
-        if @terminals(@chips[at])[@chips[at].cell_count] < least_supply_millivolts { break }
+        if @terminals(@chips[at])[@chips[at].cell_count] < F64(protocol.least_supply) { break }
         if @hears(at, command) {
           @obey(at, command, request[protocol.command_size..], edit reply)
         }
@@ -216,8 +213,8 @@ fn Battery.terminals(self, chip: Chip) -> List<F64> {
   voltages
 }
 
-// Returns the voltage at the chip's end of each wire. Protection diodes keep a test current from
-// pulling an input past the next one, or past the chip's supply.
+// Returns the voltage at the chip's end of each wire. Protection diodes keep an input from
+// passing the next one, or the chip's supply.
 fn Chip.drive_inputs(edit self, terminals: [F64], command: Command) -> List<F64> {
   var inputs = copy terminals
   top = @cell_count
@@ -231,7 +228,17 @@ fn Chip.drive_inputs(edit self, terminals: [F64], command: Command) -> List<F64>
     }
   } else {
     for at in 0..=top {
-      if @wires[at] is :broken { inputs[at] += @displacements[at] }
+      if @wires[at] is :broken {
+        inputs[at] = (inputs[at] + @displacements[at]).clamp(0.0, terminals[top])
+      }
+    }
+
+    for at in 1..=top {
+      if @wires[at] is :broken { inputs[at] = max(inputs[at], inputs[at - 1]) }
+    }
+
+    for at in reverse 0..top {
+      if @wires[at] is :broken { inputs[at] = min(inputs[at], inputs[at + 1]) }
     }
   }
 

@@ -96,3 +96,11 @@ test "a chip whose cells are all dead cuts the chain" with Bus = Battery([1, 2],
   Bus.cells[0].millivolts = 0.0
   expect exchange(read_status, 10) == "ff".repeat(10)
 }
+
+test "a floating input stays between its neighbors when a cell dies"
+    with Bus = Battery([3], 3300.0) {
+  Bus.chips[0].wires[2] = :broken
+  expect convert(pull_down) == [3300, 0, 5000]
+  for cell in 1..3 { Bus.cells[cell].millivolts = 0.0 }
+  expect convert(measure) == [3300, 0, 0]
+}

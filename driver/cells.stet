@@ -4,7 +4,14 @@ must only panic explicitly
 
 import ../protocol { Millivolts }
 
-pub type Wire = sound | loose | broken
+// No lithium cell that still works reads as little as this.
+pub const dead_below = 500
+
+// These go from best to worst. A wire is unknown if other bad wires on its chip kept it from being
+// tested.
+pub type Wire = sound | unknown | loose | broken
+
+pub fn Wire.is_bad(self) -> Bool { self is :loose | :broken }
 
 // Why a cell has no reading that can be believed.
 pub type Fault =
@@ -13,6 +20,7 @@ pub type Fault =
   | not_paused  // A resistor somewhere in the chain may have been on, so nothing was measured.
   | stuck_resistor  // Its own resistor won't turn off.
   | bad_wire(Wire, Wire)  // These are the wires to its negative and positive terminals.
+  | obscured  // Bad wires on its chip may be hiding a fault in its own.
   | unsteady  // Its wires failed one of two tests. A load switched, or a wire makes and breaks.
 
 pub type Reading = valid(Millivolts) | invalid(Fault)

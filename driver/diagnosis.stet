@@ -3,12 +3,9 @@
 must only panic explicitly
 
 import ../protocol { Millivolts }
-import ./cells { Cell, Fault, Reading, Wire }
+import ./cells { Cell, Fault, Reading, Wire, dead_below }
 import ./charging
 import ./settings { Limits }
-
-// No lithium cell that still works reads as little as this.
-const dead_below = 500
 
 pub type Diagnosis =
   | good
@@ -39,9 +36,10 @@ fn describe_fault(fault: Fault) -> Text {
     :no_answer => "no answer from its monitor chip: check the data cable and the chip's power"
     :not_paused => "not measured, since a resistor in the chain may be on"
     :stuck_resistor => "its resistor is stuck on, and is draining it: replace the board"
+    :obscured => "can't be judged yet: check its chip's plug and sense wires"
     :unsteady => "unsteady: if this keeps coming back, check both of its sense wires"
-    :bad_wire(negative, :sound) => describe_wire(negative, "negative")
-    :bad_wire(:sound, positive) => describe_wire(positive, "positive")
+    :bad_wire(negative, :sound | :unknown) => describe_wire(negative, "negative")
+    :bad_wire(:sound | :unknown, positive) => describe_wire(positive, "positive")
     :bad_wire(negative, positive) =>
       "{describe_wire(negative, "negative")}, and {describe_wire(positive, "positive")}"
   }

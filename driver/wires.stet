@@ -47,16 +47,21 @@ pub fn WireTester.new(chip_count: Size) -> WireTester {
   }
 }
 
-// Tests every wire. A load that switches on between the two conversions looks like a swing, so a
-// test that finds one is repeated.
-pub fn WireTester.run(edit self, edit link: Link) {
-  require link.chips.size == @chip_count
+// Tests every wire, just after the plain conversion that gave `measured`. A load that switches on
+// between the two conversions looks like a swing, so a test that finds one is repeated.
+pub fn WireTester.run(edit self, edit link: Link, measured: [Sample?]) {
+  require link.chips.size == @chip_count, measured.size == @chip_count
 
   @pull_both_ways(edit link)
-  for at in 0..@chip_count { @first[at] = @grade_chip(at, link.chips[at].cell_count) }
+  for at in 0..@chip_count {
+    @first[at] = @grade_chip(at, measured[at], link.chips[at].cell_count)
+  }
+
   if @first.any(found => found is some(wires) and wires.any(wire => wire is not :sound)) {
     @pull_both_ways(edit link)
-    for at in 0..@chip_count { @second[at] = @grade_chip(at, link.chips[at].cell_count) }
+    for at in 0..@chip_count {
+      @second[at] = @grade_chip(at, measured[at], link.chips[at].cell_count)
+    }
   } else {
     @second[..].copy_from(@first)
   }
@@ -71,7 +76,8 @@ pub fn WireTester.fault(self, chip: Size, channel: Channel) -> Fault? {
   second = @second[chip] else return :no_answer
   negative = milder(first[channel], second[channel])
   positive = milder(first[channel + 1], second[channel + 1])
-  if negative is not :sound or positive is not :sound { return :bad_wire(negative, positive) }
+  if negative.is_bad() or positive.is_bad() { return :bad_wire(negative, positive) }
+  if negative is :unknown or positive is :unknown { return :obscured }
   is_steady = first[channel] == second[channel] and first[channel + 1] == second[channel + 1]
   if is_steady { none } else { :unsteady }
 }
@@ -87,17 +93,23 @@ fn WireTester.pull_both_ways(edit self, edit link: Link) {
   link.convert(:pull_down, edit @pulled_down[..])
 }
 
-fn WireTester.grade_chip(self, chip: Size, cell_count: CellCount) -> Wires? {
+fn WireTester.grade_chip(self, chip: Size, measured: Sample?, cell_count: CellCount) -> Wires? {
   require chip < @chip_count
 
-  grade((try @pulled_up[chip]).millivolts, (try @pulled_down[chip]).millivolts, cell_count)
+  grade(
+    (try measured).millivolts,
+    (try @pulled_up[chip]).millivolts,
+    (try @pulled_down[chip]).millivolts,
+    cell_count,
+  )
 }
 
-fn grade(up: Voltages, down: Voltages, cell_count: CellCount) -> Wires {
-  // With the whole plug out, the inputs move together and every cell reads nothing. The cells can't
-  // all be dead, since they power the chip that's answering.
-  is_unplugged =
-    up[..cell_count].all(it => it <= ripple) and down[..cell_count].all(it => it <= ripple)
+fn grade(plain: Voltages, up: Voltages, down: Voltages, cell_count: CellCount) -> Wires {
+  // With the whole plug out, the inputs move together and every cell reads little or nothing. If
+  // even one wire were sound, the two conversions would between them show the whole of the chip's
+  // supply.
+  shown = up[..cell_count].sum() + down[..cell_count].sum()
+  is_unplugged = shown < protocol.least_supply - channels_per_chip * ripple
   swings = least_swings(up, down, cell_count)
   var wires = [Wire.sound; wires_per_chip]
   for at in 0..=cell_count {
@@ -108,7 +120,38 @@ fn grade(up: Voltages, down: Voltages, cell_count: CellCount) -> Wires {
     }
   }
 
+  withhold_doubtful(edit wires, plain, up, down, cell_count)
   wires
+}
+
+// When many wires are bad, neighboring inputs can swing together unseen. This takes back the passes
+// that may be due to that, so that nobody replaces a cell on their evidence.
+fn withhold_doubtful(
+  edit wires: Wires,
+  plain: Voltages,
+  up: Voltages,
+  down: Voltages,
+  cell_count: CellCount,
+) {
+  // No load moves a cell this far. If its wires passed all the same, no pass can be trusted.
+  for cell in 0..cell_count {
+    has_moved = (plain[cell] - up[cell]).abs() >= broken_swing
+    if has_moved and wires[cell] is :sound and wires[cell + 1] is :sound {
+      withhold(edit wires[..cell_count + 1])
+    }
+  }
+
+  // A cell between two such inputs looks dead.
+  if wires.all(wire => wire is :sound) { return }
+  for cell in 0..cell_count {
+    if max(up[cell], down[cell]) < cells.dead_below { withhold(edit wires[cell..cell + 2]) }
+  }
+}
+
+fn withhold(edit wires: [Wire]) {
+  for edit wire in wires {
+    if wire is :sound { wire = :unknown }
+  }
 }
 
 // Returns how far each input must have swung. A cell's two readings differ by the swing of the wire

@@ -1,13 +1,19 @@
 import ../protocol { Bus }
 import ../simulator { Battery }
 
+fn tested_chip(cell_count: CellCount) -> WireTester {
+  var link = Link([cell_count]), tester = WireTester(1), measured: List<Sample?> = [none]
+  _ = link.pause()
+  link.convert(:measure, edit measured)
+  tester.run(edit link, measured)
+  tester
+}
+
 // Returns what's found for each cell of a battery with one chip.
 fn faults(take battery: Battery) -> List<Fault?> {
   cell_count = battery.cells.size
   with Bus = take battery {
-    var link = Link([cell_count]), tester = WireTester(1)
-    _ = link.pause()
-    tester.run(edit link)
+    tester = tested_chip(cell_count)
     List.filled_by(cell_count, channel => tester.fault(0, channel))
   }
 }
@@ -80,8 +86,8 @@ test "a sound wire is never blamed" (states: [WireState; 7], cells: [CellState; 
 
   for i, fault in faults(battery) {
     if fault is some(:bad_wire(negative, positive)) {
-      expect negative is :sound or states[i] is not :sound
-      expect positive is :sound or states[i + 1] is not :sound
+      expect not negative.is_bad() or states[i] is not :sound
+      expect not positive.is_bad() or states[i + 1] is not :sound
     }
   }
 }
@@ -89,13 +95,11 @@ test "a sound wire is never blamed" (states: [WireState; 7], cells: [CellState; 
 test "ripple on every cell doesn't add up to a loose wire" {
   steady: Voltages = [3300; 12]
   moved: Voltages = [each(3300 - ripple, 3300 + ripple); 12]
-  expect grade(steady, moved, 12) == [Wire.sound; 13]
+  expect grade(steady, steady, moved, 12) == [Wire.sound; 13]
 }
 
 test "a load that switches on during the test isn't blamed on a wire" with Bus = LoadStep {} {
-  var link = Link([2]), tester = WireTester(1)
-  _ = link.pause()
-  tester.run(edit link)
+  tester = tested_chip(2)
   expect tester.fault(0, 0) == :unsteady and tester.fault(0, 1) == :unsteady
 }
 
@@ -113,4 +117,37 @@ LoadStep is Bus {
 
   fn wait(edit self, time: Duration) { @battery.pass_time(time) }
   fn now(self) -> Duration { @battery.time }
+}
+
+test "a plug that's nearly out isn't believed, though its inputs swing together" {
+  var battery = Battery([1], 3557.0)
+  battery.chips[0].wires = [:loose(33_326.0), :loose(33_326.0)]
+  battery.chips[0].wires[each(0, 1)] = :broken
+  expect faults(battery) == [:bad_wire(:broken, :broken)]
+}
+
+test "a good cell that bad wires make look dead isn't believed" {
+  var battery = Battery([4], 3553.0)
+  battery.chips[0].wires = [:sound, :broken, :broken, :loose(33_400.0), :broken]
+  expect faults(battery)[3] == :obscured
+}
+
+test "bad wires are noticed even if every input swings just as far" {
+  var battery = Battery([3], 3524.0)
+  battery.chips[0].wires = [:broken, :loose(35_250.0), :loose(35_335.0), :broken]
+  expect faults(battery) == [:obscured, :obscured, :obscured]
+}
+
+test "they're still noticed once the test currents have left the inputs adrift" {
+  var battery = Battery([5], 2587.0)
+  battery.chips[0].wires = [
+    :loose(287_734.0),
+    :broken,
+    :loose(64_838.0),
+    :loose(62_890.0),
+    :broken,
+    :broken,
+  ]
+  with Bus = edit battery { _ = tested_chip(5) }
+  expect faults(battery).all(fault => fault == :obscured)
 }
