@@ -1,0 +1,54 @@
+// A field agent's visit to a simulated 48 V battery, which has 16 cells on two chips.
+
+import cellchain { Heat, Monitor }
+import cellchain/protocol { Bus, CellCount }
+import cellchain/simulator { Battery, Cell }
+
+const cells_per_chip: List<CellCount> = [8, 8]
+const heat: Heat = Heat { resistor_ohms: 33, board_milliwatts: 1300 }
+
+// Only `Bus` knows that the battery is simulated, so this is also the loop for real hardware.
+fn run(edit monitor: Monitor, time: Duration) {
+  end = Bus.now() + time
+  while Bus.now() < end {
+    Bus.wait(1s)
+    monitor.scan()
+  }
+}
+
+fn print_report(title: Str, monitor: Monitor) {
+  Console.print(title)
+  for i, diagnosis in monitor.diagnose() {
+    cell = monitor.cells[i]
+    voltage = if cell.reading is :valid(millivolts) { "{millivolts} mV" } else { "      ?" }
+    draining = if cell.is_draining { ", draining" } else { "" }
+    Console.print("  cell {"{i}".pad_start(2)}  {voltage.pad_start(7)}  {diagnosis}{draining}")
+  }
+
+  Console.print(match monitor.charging() {
+    :allowed_until(_) => "  Charging is allowed.\n"
+    :refused(reason) => "  Charging is refused: {reason}.\n"
+  })
+}
+
+fn visit(title: Str, time: Duration, edit monitor: Monitor, edit battery: Battery) {
+  with Bus = edit battery {
+    run(edit monitor, time)
+    print_report(title, monitor)
+  }
+}
+
+fn main() {
+  var battery = Battery(cells_per_chip, 3450.0)
+  for cell in [1, 7, 8, 14] { battery.cells[cell].millivolts = 3500.0 + 2.0 * F64(cell) }
+  battery.cells[5].millivolts = 3050.0
+  battery.chips[0].wires[3] = :broken
+  battery.chips[1].wires[4] = :loose(3000.0)
+  var monitor = with Bus = edit battery { Monitor(cells_per_chip, cellchain.lifepo4, heat) }
+  visit("On arrival", 1s, edit monitor, edit battery)
+
+  for edit chip in battery.chips { chip.wires.fill(:sound) }
+  battery.cells[5] = Cell { millivolts: 3455.0 }
+  visit("With two wires mended and cell 5 replaced", 1s, edit monitor, edit battery)
+  visit("After three days of balancing", 72h, edit monitor, edit battery)
+}
