@@ -130,10 +130,13 @@ pub fn Monitor.scan(edit self) uses protocol.Bus {
     balance.spares_lowest(chosen, old @limits) and balance.keeps_neighbors_apart(chosen)
   }
 
-  claim balance.keeps_heat_limits(@cells, @samples, @limits, @heat)
+  claim every Link.drain(_, chosen) returned _ { chosen == @cells }
+  claim balance.keeps_heat_limits(@cells, @samples, old @limits, old @heat)
+  claim Link.drain.calls.size <= 1
   claim never uses Bus.transfer except [Link.pause, Link.convert, Link.drain]
 
-  // However long the chain is, and whatever goes wrong.
+  // However long the chain is, and whatever goes wrong, that's at most a pause and five conversions
+  // of six transfers each, and one write.
   claim Bus.transfer.calls.size <= 37
 
   for edit cell in @cells { cell.is_draining = false }
