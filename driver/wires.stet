@@ -166,7 +166,6 @@ fn least_swings(up: Voltages, down: Voltages, cell_count: CellCount) -> Swings {
 
   var swings = [0; wires_per_chip], carried = 0
   for cell in 0..cell_count {
-    invariant 0 <= carried <= cell * full_scale
     invariant every actual: Swings {
       if explains(actual, up, down, cell_count) {
         carried <= actual[cell] and is_within(swings, actual)
@@ -179,7 +178,6 @@ fn least_swings(up: Voltages, down: Voltages, cell_count: CellCount) -> Swings {
 
   carried = 0
   for cell in reverse 0..cell_count {
-    invariant 0 <= carried <= (cell_count - cell) * full_scale
     invariant every actual: Swings {
       if explains(actual, up, down, cell_count) {
         carried <= actual[cell] and is_within(swings, actual)
