@@ -14,9 +14,8 @@ import ./driver/settings
 import ./driver/wires { WireTester }
 import ./protocol { Bus, CellCount }
 
-pub type Channel = cells.Channel
-
 pub type Cell = cells.Cell
+pub type Channel = cells.Channel
 pub type Charging = charging.Charging
 pub type Diagnosis = diagnosis.Diagnosis
 pub type Fault = cells.Fault
@@ -24,8 +23,8 @@ pub type Heat = settings.Heat
 pub type Limits = settings.Limits
 pub type Reading = cells.Reading
 pub type Refusal = charging.Refusal
-pub type Wire = cells.Wire
 pub type Timing = settings.Timing
+pub type Wire = cells.Wire
 
 // Typical limits for two chemistries. A cell's data sheet has the last word.
 pub const lifepo4: Limits = Limits { lowest: 2500, highest: 3650, drain_above: 3400 }
@@ -98,8 +97,8 @@ pub fn Monitor.new(
 }
 
 // Pauses the draining, reads every cell, tests every wire, and starts draining the fullest cells.
-// They drain until the next scan, or for `protocol.drain_timeout` at most. Nothing is kept from
-// earlier scans.
+// They drain until the next scan, or for `protocol.drain_timeout` at most. No reading is kept
+// from an earlier scan.
 pub fn Monitor.scan(edit self) uses protocol.Bus {
   // Nothing is measured until the resistors are known to be off, and have been for the settling
   // time.
