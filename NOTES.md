@@ -17,3 +17,20 @@
 5. Charging is allowed only while every cell has a fresh, valid reading within its limits.
 6. A bad wire isn't blamed on a cell, and a bad cell isn't blamed on a wire.
 7. Bus traffic stays small: one command serves the whole chain, and retries are limited.
+
+## Other rules
+- Nothing is drained while any cell is under its lower limit or reads at the chips' full scale, while
+  the chain has unlisted cells, or from readings that are no longer fresh.
+- Only a cell above `drain_above` is drained. A tie goes to the cell nearer the negative end.
+- An overcharged cell is still drained, though charging is refused.
+- Charging has no hysteresis: it's allowed again at the first scan that finds every cell within limits.
+- A board that reads under -40 °C has a broken thermometer. It drains nothing, and charging goes on.
+- Each pause and each conversion is tried three times. A chip that still hasn't answered has no
+  readings in that scan, and its earlier ones are dropped.
+- If a chip doesn't answer, the others are read only once 2 seconds have passed since the last
+  draining began, or since the Monitor was made.
+- A stuck resistor stops all measuring, and so all charging, until it's mended.
+- A wire is blamed only if it fails two tests in a row. After just one, its cells are `unsteady`.
+- A cell that looks dead on a chip with a bad wire is `obscured`, as are its neighbors on that chip,
+  until the wire is mended.
+- Once a chip has answered from beyond the listed ones, charging is refused until a new Monitor is made.
