@@ -176,7 +176,13 @@ pub fn Monitor.charging(self) -> Charging uses protocol.Bus {
 }
 
 // Returns a diagnosis for each cell, as of the latest scan.
-pub fn Monitor.diagnose(self) -> List<Diagnosis> { diagnosis.diagnose(@cells, @limits) }
+pub fn Monitor.diagnose(self) -> List<Diagnosis> {
+  claim diagnosis.judges_valid_readings(result, @cells)
+  claim diagnosis.calls_no_bad_cell_good(result, @cells, @limits)
+  claim diagnosis.fits_voltages(result, @cells, @limits)
+
+  diagnosis.diagnose(@cells, @limits)
+}
 
 // If the clock has gone back, nothing is known about the readings' age.
 fn Monitor.is_fresh(self, now: Duration) -> Bool {

@@ -50,20 +50,9 @@ fn describe_wire(wire: Wire, terminal: Str) -> Text {
 }
 
 pub fn diagnose(all_cells: [Cell], limits: Limits) -> List<Diagnosis> {
-  claim result.size == all_cells.size
-
-  // A cell is judged exactly when it has a valid reading. Otherwise the agent is told the fault.
-  claim every i in 0..all_cells.size {
-    match all_cells[i].reading {
-      :valid(_) => result[i] is not :unmeasured(_)
-      :invalid(fault) => result[i] == :unmeasured(fault)
-    }
-  }
-
-  // A cell whose reading stops the charger is never called good.
-  claim every i in 0..all_cells.size {
-    if result[i] is :good { charging.is_within_limits(all_cells[i], limits) }
-  }
+  claim judges_valid_readings(result, all_cells)
+  claim calls_no_bad_cell_good(result, all_cells, limits)
+  claim fits_voltages(result, all_cells, limits)
 
   typical = typical_voltage(all_cells)
   all_cells.map(cell => diagnose_cell(cell.reading, typical, limits))
@@ -71,8 +60,13 @@ pub fn diagnose(all_cells: [Cell], limits: Limits) -> List<Diagnosis> {
 
 // The median of the living cells, or the higher of the middle two. It's none if there are none.
 fn typical_voltage(all_cells: [Cell]) -> Millivolts? {
+  claim (result is none) == living_voltages(all_cells).is_empty()
+  claim if result is some(middle) { middle == median(all_cells) }
+
   var voltages = List<Millivolts>()
-  for cell in all_cells {
+  for at, cell in all_cells {
+    invariant voltages == living_voltages(all_cells[..at])
+
     if cell.reading is :valid(millivolts) and millivolts >= dead_below { voltages.push(millivolts) }
   }
 
@@ -90,4 +84,58 @@ fn diagnose_cell(reading: Reading, typical: Millivolts?, limits: Limits) -> Diag
     :valid(it) if typical is some(middle) and it - middle > limits.tolerance => :high
     :valid(_) => :good
   }
+}
+
+// A cell is judged exactly when it has a valid reading. Otherwise the agent is told the fault.
+pub spec fn judges_valid_readings(found: [Diagnosis], all_cells: [Cell]) -> Bool {
+  found.size == all_cells.size and every i in 0..all_cells.size {
+    match all_cells[i].reading {
+      :valid(_) => found[i] is not :unmeasured(_)
+      :invalid(fault) => found[i] == :unmeasured(fault)
+    }
+  }
+}
+
+// A cell whose reading stops the charger is never called good.
+pub spec fn calls_no_bad_cell_good(found: [Diagnosis], all_cells: [Cell], limits: Limits) -> Bool {
+  found.size == all_cells.size and every i in 0..all_cells.size {
+    if found[i] is :good { charging.is_within_limits(all_cells[i], limits) }
+  }
+}
+
+// Each diagnosis means what README.md's table says.
+pub spec fn fits_voltages(found: [Diagnosis], all_cells: [Cell], limits: Limits) -> Bool {
+  found.size == all_cells.size and every i in 0..all_cells.size {
+    if all_cells[i].reading is :valid(millivolts) {
+      fits_voltage(found[i], millivolts, median(all_cells), limits)
+    }
+  }
+}
+
+spec fn fits_voltage(found: Diagnosis, millivolts: Int, middle: Int, limits: Limits) -> Bool {
+  is_ordinary = dead_below <= millivolts <= limits.highest
+  is_within_limits = is_ordinary and millivolts >= limits.lowest
+  lead = millivolts - middle
+  match found {
+    :good => is_within_limits and -limits.tolerance <= lead <= limits.tolerance
+    :weak => is_ordinary and lead < -limits.tolerance
+    :high => is_within_limits and lead > limits.tolerance
+    :dead => millivolts < dead_below
+    :flat => is_ordinary and millivolts < limits.lowest and lead >= -limits.tolerance
+    :overcharged => millivolts >= dead_below and millivolts > limits.highest
+    :unmeasured(_) => false
+  }
+}
+
+spec fn median(all_cells: [Cell]) -> Int {
+  voltages = living_voltages(all_cells).sorted()
+  voltages.get(voltages.size / 2) else 0
+}
+
+spec fn living_voltages(all_cells: [Cell]) -> [Millivolts] {
+  all_cells.flat_map(cell => if cell.reading is :valid(it) and it >= dead_below {
+    [it]
+  } else {
+    []
+  })
 }
