@@ -66,6 +66,13 @@ pub unique type Monitor {
     samples.size == planner.heat_left.size,
     cells.size == planner.ranks.size,
     every cell in cells { cell.chip < samples.size }
+  // No cell is left out, and neighbors in the battery are neighbors in the list.
+  claim cells.is_in_chain_order(@cells, @link.cells_per_chip)
+  // The layout and the settings stay as they were given.
+  claim every method {
+    @link.cells_per_chip == old @link.cells_per_chip
+      and (@limits, @heat, @timing) == (old @limits, old @heat, old @timing)
+  }
 
 // `cells_per_chip` starts at the battery's negative end. Each chip's cells are on its lowest
 // channels.
@@ -75,10 +82,28 @@ pub fn Monitor.new(
   heat: Heat,
   timing: Timing = Timing {},
 ) -> Monitor fails NoChips uses protocol.Bus {
+  claim fails == cells_per_chip.is_empty()
+  claim if succeeds {
+    result.link.cells_per_chip == cells_per_chip
+      and (result.limits, result.heat, result.timing) == (limits, heat, timing)
+  }
+
+  // Until the first scan, no reading is valid, and any resistor may be on.
+  claim if succeeds {
+    result.cells.all(cell => cell.reading == :invalid(:not_scanned))
+  }
+
+  claim if succeeds {
+    last Bus.now returned now and result.quiet_at == now + protocol.drain_timeout
+  }
+
   if cells_per_chip.is_empty() { fail NoChips {} }
   var all_cells = List<Cell>()
   for chip, cell_count in cells_per_chip {
-    for channel in 0..cell_count { all_cells.push(Cell { chip, channel }) }
+    invariant all_cells.size == cells.cells_below(chip, cells_per_chip)
+    invariant cells.are_in_place(all_cells, cells_per_chip)
+
+    all_cells.append(List.filled_by(cell_count, channel => Cell { chip, channel }))
   }
 
   Monitor {
@@ -229,9 +254,9 @@ fn Monitor.measure(edit self) {
 }
 
 fn Monitor.has_voltage_on_unused_channel(self) -> Bool {
-  for at, chip in @link.chips {
+  for at, cell_count in @link.cells_per_chip {
     sample = @samples[at] else continue
-    if sample.millivolts[chip.cell_count..].any(it => it > most_on_unused_channel) { return true }
+    if sample.millivolts[cell_count..].any(it => it > most_on_unused_channel) { return true }
   }
 
   false

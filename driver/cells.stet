@@ -2,7 +2,7 @@
 
 must only panic explicitly
 
-import ../protocol { Millivolts }
+import ../protocol { CellCount, Millivolts }
 
 // No lithium cell that still works reads as little as this.
 pub const dead_below = 500
@@ -35,4 +35,22 @@ pub data Cell {
 
   // Whether the latest scan chose to drain it.
   is_draining: Bool = false,
+}
+
+// How many cells lie between a chip's first cell and the battery's negative end.
+pub spec fn cells_below(chip: Int, cells_per_chip: [CellCount]) -> Int {
+  if 0 <= chip <= cells_per_chip.size { cells_per_chip[..chip].sum() } else { 0 }
+}
+
+// The list has each of the battery's cells once, in the order that they're wired.
+pub spec fn is_in_chain_order(all_cells: [Cell], cells_per_chip: [CellCount]) -> Bool {
+  all_cells.size == cells_per_chip.sum() and are_in_place(all_cells, cells_per_chip)
+}
+
+pub spec fn are_in_place(all_cells: [Cell], cells_per_chip: [CellCount]) -> Bool {
+  every at, cell in all_cells {
+    cell.chip < cells_per_chip.size
+      and cell.channel < cells_per_chip[cell.chip]
+      and at == cells_below(cell.chip, cells_per_chip) + cell.channel
+  }
 }

@@ -15,8 +15,6 @@ pub data Sample { celsius: i8, millivolts: [Millivolts; protocol.channels_per_ch
 pub type Pause = all_off | some_on | unconfirmed
 
 pub data Chip {
-  cell_count: CellCount,
-
   // A bit for each resistor that was on after the latest pause, or none if the chip didn't say.
   conducting: u16? = none,
 
@@ -25,19 +23,24 @@ pub data Chip {
 }
 
 pub type Link {
+  pub readonly cells_per_chip: List<CellCount>,
   pub readonly chips: List<Chip>,
 
   // Set once a chip has answered from beyond the last one. It stays set, since a chip that misses a
   // request looks just like no chip.
   pub readonly has_extra_chip: Bool = false,
   buffer: List<u8>,
-} where chips.size >= 1, buffer.size == chips.size * protocol.cell_block_size
+}
+  where chips.size >= 1,
+    chips.size == cells_per_chip.size,
+    buffer.size == chips.size * protocol.cell_block_size
 
 pub fn Link.new(cells_per_chip: [CellCount]) -> Link {
   require cells_per_chip.size >= 1
 
   Link {
-    chips: cells_per_chip.map(cell_count => Chip { cell_count }),
+    cells_per_chip,
+    chips: List.filled(cells_per_chip.size, Chip {}),
     buffer: List.filled(cells_per_chip.size * protocol.cell_block_size, u8(0)),
   }
 }

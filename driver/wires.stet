@@ -54,13 +54,13 @@ pub fn WireTester.run(edit self, edit link: Link, measured: [Sample?]) {
 
   @pull_both_ways(edit link)
   for at in 0..@chip_count {
-    @first[at] = @grade_chip(at, measured[at], link.chips[at].cell_count)
+    @first[at] = @grade_chip(at, measured[at], link.cells_per_chip[at])
   }
 
   if @first.any(found => found is some(wires) and wires.any(wire => wire is not :sound)) {
     @pull_both_ways(edit link)
     for at in 0..@chip_count {
-      @second[at] = @grade_chip(at, measured[at], link.chips[at].cell_count)
+      @second[at] = @grade_chip(at, measured[at], link.cells_per_chip[at])
     }
   } else {
     @second[..].copy_from(@first)
