@@ -11,6 +11,7 @@ import ./driver/charging
 import ./driver/diagnosis
 import ./driver/link { Link, Pause, Sample }
 import ./driver/settings
+import ./driver/switches
 import ./driver/wires { WireTester }
 import ./protocol { Bus, CellCount }
 
@@ -159,6 +160,17 @@ pub fn Monitor.scan(edit self) uses protocol.Bus {
   claim Link.drain.calls.size <= 1
   claim never uses Bus.transfer except [Link.pause, Link.convert, Link.drain]
 
+  // The bytes on the bus turn on just the chosen resistors, so they keep the rules too.
+  claim switches.sent_just(@cells, @link.chips.size)
+  claim every Bus.transfer(request, _) returned _ {
+    if switches.is_drain(request) {
+      switches.spares_neighbors(request, @link.cells_per_chip)
+        and switches.spares_lowest(request, @cells)
+    }
+  }
+
+  claim Link.drain called or @cells.all(cell => not cell.is_draining)
+
   // However long the chain is, and whatever goes wrong, that's at most a pause and five conversions
   // of six transfers each, and one write.
   claim Bus.transfer.calls.size <= 37
@@ -239,6 +251,7 @@ fn Monitor.record_failed_pause(edit self, has_timed_out: Bool) {
 // reading.
 fn Monitor.measure(edit self) {
   claim Bus.transfer.calls.size <= 30
+  claim switches.sent_no_drain()
 
   @measured_at = Bus.now()
   @link.convert(:measure, edit @samples[..])

@@ -71,6 +71,8 @@ pub const cell_block_size = 2 + 2 * channels_per_chip + crc_size
 // Fills in the CRC at the end of a command or a block.
 pub fn seal(edit block: [u8]) {
   require block.size >= crc_size
+  claim is_intact(block)
+  claim block[..block.size - crc_size] == (old block)[..block.size - crc_size]
 
   end = block.size - crc_size
   block.store_be16(end, crc(block[..end]))

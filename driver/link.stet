@@ -3,7 +3,8 @@
 must only panic explicitly
 
 import ../protocol { Bus, CellCount, Command, Millivolts }
-import ./cells { Cell }
+import ./cells { Cell, Channel }
+import ./switches
 
 // How often a step is tried before the chips that haven't done it are given up on for this scan.
 const max_attempts = 3
@@ -47,6 +48,7 @@ pub fn Link.new(cells_per_chip: [CellCount]) -> Link {
 
 // Turns every resistor off, and asks each chip whether it has.
 pub fn Link.pause(edit self) -> Pause {
+  claim switches.sent_no_drain()
   claim Bus.transfer.calls.size <= 2 * max_attempts
   claim if result is :all_off {
     every chip in @chips { chip.conducting == 0 }
@@ -91,6 +93,7 @@ pub fn Link.convert(edit self, command: Command, edit samples: [Sample?]) {
   require command is :measure | :pull_up | :pull_down
   require samples.size == @chips.size
   claim Bus.transfer.calls.size <= 2 * max_attempts
+  claim switches.sent_no_drain()
 
   for _ in 0..max_attempts {
     send(command)
@@ -139,25 +142,62 @@ fn Chip.accept(edit self, block: [u8]) -> Sample? {
 // its block leaves its resistors off, and can't mix an earlier choice with this one.
 pub fn Link.drain(edit self, all_cells: [Cell]) {
   require every cell in all_cells { cell.chip < @chips.size }
+  claim every Bus.transfer(request, _) returned _ {
+    switches.is_drain(request) and switches.is_sealed(request, @chips.size)
+  }
+
+  claim switches.sent_just(all_cells, @chips.size)
+  claim Bus.transfer.calls.size == 1
+
+  end = protocol.command_size + @chips.size * protocol.switch_block_size
+  write_drain(edit @buffer[..end], all_cells, @chips.size)
+  var no_reply = [u8(0); 0]
+  Bus.transfer(@buffer[..end], edit no_reply)
+}
+
+fn write_drain(edit request: [u8], all_cells: [Cell], chip_count: Size) {
+  require request.size == protocol.command_size + chip_count * protocol.switch_block_size
+  require every cell in all_cells { cell.chip < chip_count }
+  claim switches.is_drain(request) and switches.turns_on_just(request, all_cells, chip_count)
+  claim switches.is_sealed(request, chip_count)
 
   size = protocol.switch_block_size
   start = protocol.command_size
-  end = start + @chips.size * size
-  @buffer[..start].copy_from(frame(:drain))
-  @buffer[start..end].fill(0)
-  for cell in all_cells {
+  request[..start].copy_from(frame(:drain))
+  request[start..].fill(0)
+  for done, cell in all_cells {
+    invariant switches.is_drain(request)
+    invariant switches.turns_on_just(request, all_cells[..done], chip_count)
+
     if not cell.is_draining { continue }
     at = start + cell.chip * size
-    @buffer[..].store_be16(at, @buffer.load_be16(at) | (u16(1) << cell.channel))
+    spec earlier = request
+    request.store_be16(at, with_switch(request.load_be16(at), cell.channel))
+    prove every chip in 0..chip_count {
+      chip == cell.chip
+        or switches.switches_of(request, chip) == switches.switches_of(earlier, chip)
+    }
   }
 
-  for chip in 0..@chips.size {
+  spec unsealed = request
+  for chip in 0..chip_count {
+    invariant switches.is_drain(request)
+    invariant switches.is_sealed(request, chip)
+    invariant every other in 0..chip_count {
+      switches.switches_of(request, other) == switches.switches_of(unsealed, other)
+    }
+
     at = start + chip * size
-    protocol.seal(edit @buffer[at..at + size])
+    protocol.seal(edit request[at..at + size])
+  }
+}
+
+fn with_switch(bits: u16, channel: Channel) -> u16 {
+  claim every other in 0..16 {
+    switches.has_switch(result, other) == (switches.has_switch(bits, other) or other == channel)
   }
 
-  var no_reply = [u8(0); 0]
-  Bus.transfer(@buffer[..end], edit no_reply)
+  bits | (u16(1) << channel)
 }
 
 fn frame(command: Command) -> [u8; protocol.command_size] {
