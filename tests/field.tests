@@ -1,66 +1,10 @@
 // Runs the driver as an importer would, and judges it by what really happens in the battery.
 
-import cellchain { Heat, Monitor }
+import cellchain { Monitor }
 import random
-import cellchain/protocol { Bus, CellCount, Command }
-import cellchain/simulator { Battery, Wire }
-
-const layout: List<CellCount> = [4, 3, 1]
-const heat: Heat = Heat { resistor_ohms: 33, board_milliwatts: 850 }
-
-type Place = Int where 0 <= it < 8
-type ChipPlace = Int where 0 <= it < 3
-type Level = Int where 0 <= it <= 30
-
-type Event =
-  | drift(Place, Level)
-  | set_cell(Place, protocol.Millivolts)
-  | loosen_wire(ChipPlace, u8, u16)
-  | break_wire(ChipPlace, u8)
-  | miss(ChipPlace, Command, Level)
-  | reset_chip(ChipPlace)
-  | heat_board(ChipPlace, u8)
-  | cut_cable(ChipPlace)
-  | add_noise(Level)
-  | restart_program
-  | repair
-
-fn Battery.set_wire(edit self, chip: ChipPlace, number: u8, wire: Wire) {
-  @chips[chip].wires[number % (layout[chip] + 1)] = wire
-}
-
-fn Battery.suffer(edit self, event: Event) {
-  match event {
-    :drift(cell, level) => @cells[cell].millivolts = F64(3380 + 10 * level)
-    :set_cell(cell, millivolts) => @cells[cell].millivolts = F64(millivolts)
-    :loosen_wire(chip, number, ohms) => @set_wire(chip, number, :loose(F64(ohms)))
-    :break_wire(chip, number) => @set_wire(chip, number, :broken)
-    :miss(chip, command, level) => @chips[chip].commands_to_miss.grow_by(level % 5, command)
-    :reset_chip(chip) => @chips[chip].reset()
-    :heat_board(chip, celsius) => @chips[chip].celsius = F64(celsius)
-    :cut_cable(chip) => @cut_after = chip
-    :add_noise(level) => @noise = F64(level) / 100.0
-    :restart_program => {}
-    :repair => @repair()
-  }
-}
-
-fn Battery.repair(edit self) {
-  @cut_after = none
-  @noise = 0.0
-  for edit chip in @chips {
-    chip.wires.fill(:sound)
-    chip.commands_to_miss.clear()
-  }
-
-  for edit cell in @cells { cell.millivolts = cell.millivolts.clamp(3380.0, 3640.0) }
-}
-
-fn unbalanced_battery(seed: Int) -> Battery {
-  var battery = Battery(layout, 3450.0, seed)
-  for cell in [0, 2, 3, 4, 6, 7] { battery.cells[cell].millivolts = 3550.0 + F64(cell) }
-  battery
-}
+import cellchain/protocol { Bus, CellCount }
+import cellchain/simulator { Battery }
+import ./sites { Event, Level, Site, small_site }
 
 fn expect_true_reading(battery: Battery, cell: cellchain.Cell, millivolts: Int, actual: F64) {
   wires = battery.chips[cell.chip].wires
@@ -76,65 +20,98 @@ fn expect_true_reading(battery: Battery, cell: cellchain.Cell, millivolts: Int, 
   }
 }
 
-fn expect_no_harm(battery: Battery, monitor: Monitor, may_charge: Bool) {
-  expect battery.spoiled_conversions == 0 and battery.neighbor_clashes == 0
+fn expect_no_harm(site: Site, battery: Battery, monitor: Monitor, may_charge: Bool) {
+  expect battery.neighbor_clashes == 0
+  limits = site.chemistry.limits
   voltages = battery.cells.map(cell => cell.millivolts)
-  if may_charge { expect voltages.all(it => 2499.0 < it < 3651.0) }
+  if may_charge {
+    expect voltages.all(it => F64(limits.lowest - 1) < it < F64(limits.highest + 1))
+  }
+
   for i, cell in monitor.cells {
+    if battery.is_stuck(i) {
+      expect cell.reading is :invalid(:stuck_resistor | :not_paused | :no_answer)
+    } else {
+      expect cell.reading != :invalid(:stuck_resistor)
+    }
+
     if cell.reading is :valid(millivolts) {
-      expect_true_reading(battery, cell, millivolts, voltages[i])
+      // A silent chip can't report a stuck resistor, which lifts the next chip's nearest cell.
+      lift = 40.0 * F64(Int(battery.is_stuck(i - 1)) + Int(battery.is_stuck(i + 1)))
+      expect_true_reading(battery, cell, millivolts, min(voltages[i] + lift, 5000.0))
     }
 
     if not cell.is_draining { continue }
+    chip = battery.chips[cell.chip]
     expect voltages.any(other => other < voltages[i])
-    expect battery.chips[cell.chip].celsius < 70.0
+    expect chip.celsius < 70.0 and not chip.has_broken_thermometer
     on_board = battery.draining().filter(other => monitor.cells[other].chip == cell.chip)
-    expect on_board.sum(other => (voltages[other] / 1000.0).powi(2) / 33.0) <= 0.85
+    milliwatts = on_board.sum(other => voltages[other].powi(2) / 33_000.0)
+    expect milliwatts <= F64(site.board_milliwatts)
   }
 
-  // Unless the chain couldn't be paused, only what this scan chose is on.
+  // Unless the chain couldn't be paused, only what this scan chose is switched on.
   if monitor.cells.any(cell => cell.reading is :valid(_)) {
-    expect battery.draining().all(i => monitor.cells[i].is_draining)
+    expect battery.draining().all(i => monitor.cells[i].is_draining or battery.is_stuck(i))
   }
 }
 
-test "no run of faults does harm, and the driver recovers" (
-  steps: List<(Event, Level)>,
-  seed: Int,
-) {
-  var battery = unbalanced_battery(seed)
-  var monitor = with Bus = edit battery { Monitor(layout, cellchain.lifepo4, heat) }
+fn Battery.is_stuck(self, at: Int) -> Bool { @cells.get(at)?.is_resistor_stuck else false }
+
+// Returns whether charging is allowed.
+fn scan_and_judge(site: Site, edit battery: Battery, edit monitor: Monitor) -> Bool {
+  spoiled_before = battery.spoiled_conversions
+  may_charge = with Bus = edit battery {
+    monitor.scan()
+    monitor.charging() is :allowed_until(_)
+  }
+
+  // Only a stuck resistor on a silent chip can spoil a conversion, and then nothing is decided.
+  if battery.spoiled_conversions > spoiled_before {
+    stuck = battery.draining()
+    expect not stuck.is_empty()
+    expect stuck.all(i => battery.is_stuck(i) and monitor.cells[i].reading == :invalid(:no_answer))
+    expect not may_charge and monitor.cells.all(cell => not cell.is_draining)
+  }
+
+  expect_no_harm(site, battery, monitor, may_charge)
+  may_charge
+}
+
+fn run_faults(site: Site, steps: [(Event, Level)], seed: Int) {
+  var battery = site.unbalanced_battery(seed)
+  var monitor = with Bus = edit battery { site.new_monitor() }
   for (event, delay) in steps {
-    battery.suffer(event)
-    may_charge = with Bus = edit battery {
-      if event is :restart_program { monitor = Monitor(layout, cellchain.lifepo4, heat) }
-      monitor.scan()
-      monitor.charging() is :allowed_until(_)
+    site.inflict(event, edit battery)
+    if event is :restart_program {
+      monitor = with Bus = edit battery { site.new_monitor() }
     }
 
-    expect_no_harm(battery, monitor, may_charge)
+    _ = scan_and_judge(site, edit battery, edit monitor)
     battery.pass_time(100ms * delay)
   }
 
-  battery.repair()
-  with Bus = edit battery {
-    monitor.scan()
-    expect monitor.charging() is :allowed_until(_)
-  }
+  site.inflict(:repair, edit battery)
+  expect scan_and_judge(site, edit battery, edit monitor)
+}
+
+test "no run of faults does harm, and the driver recovers" (
+  site: Site,
+  steps: List<(Event, Level)>,
+  seed: Int,
+) {
+  run_faults(site, steps, seed)
+
+  // Faults meet each other more often in a small battery.
+  run_faults(small_site, steps, seed)
 }
 
 test "a noisy bus does no harm, and seldom stops the charger" {
-  var battery = unbalanced_battery(1), allowed = 0
+  var battery = small_site.unbalanced_battery(1), allowed = 0
   battery.noise = 0.01
-  var monitor = with Bus = edit battery { Monitor(layout, cellchain.lifepo4, heat) }
+  var monitor = with Bus = edit battery { small_site.new_monitor() }
   for _ in 0..2000 {
-    may_charge = with Bus = edit battery {
-      monitor.scan()
-      monitor.charging() is :allowed_until(_)
-    }
-
-    expect_no_harm(battery, monitor, may_charge)
-    allowed += Int(may_charge)
+    allowed += Int(scan_and_judge(small_site, edit battery, edit monitor))
     battery.pass_time(1s)
   }
 
@@ -142,10 +119,10 @@ test "a noisy bus does no harm, and seldom stops the charger" {
 }
 
 test "a battery in a hot room comes into balance, and its lowest cell loses nothing" {
-  var battery = unbalanced_battery(1), hottest = 0.0
+  var battery = small_site.unbalanced_battery(1), hottest = 0.0
   battery.air_celsius = 55.0
   for edit cell in battery.cells { cell.amp_hours = 0.1 }
-  var monitor = with Bus = edit battery { Monitor(layout, cellchain.lifepo4, heat) }
+  var monitor = with Bus = edit battery { small_site.new_monitor() }
   for _ in 0..5000 {
     with Bus = edit battery { monitor.scan() }
     battery.pass_time(1s)
@@ -158,12 +135,12 @@ test "a battery in a hot room comes into balance, and its lowest cell loses noth
 }
 
 test "two dead cells with a broken wire between them are both found dead" {
-  var battery = unbalanced_battery(0)
+  var battery = small_site.unbalanced_battery(0)
   battery.cells[5].millivolts = 1.0
   battery.cells[6].millivolts = 0.0
   battery.chips[1].wires[2] = :broken
   with Bus = edit battery {
-    var monitor = Monitor(layout, cellchain.lifepo4, heat)
+    var monitor = small_site.new_monitor()
     for _ in 0..2 { monitor.scan() }
     expect monitor.diagnose()[5..7] == [:dead, :dead] and monitor.charging() is :refused(_)
   }
@@ -182,7 +159,7 @@ test "however bad a chip's wires are, they don't make a good cell look bad" (see
     }
 
     with Bus = edit battery {
-      var monitor = Monitor(cells_per_chip, cellchain.lifepo4, heat)
+      var monitor = Site { ..small_site, layout: cells_per_chip }.new_monitor()
       for _ in 0..2 { monitor.scan() }
       expect monitor.cells.all(
         cell => cell.reading is :invalid(_) or cell.reading == :valid(millivolts)
@@ -192,12 +169,12 @@ test "however bad a chip's wires are, they don't make a good cell look bad" (see
 }
 
 test "ruined cells are found even if none of their chip's wires is sound" {
-  var battery = unbalanced_battery(0)
+  var battery = small_site.unbalanced_battery(0)
   battery.cells[4].millivolts = 0.0
   battery.cells[5].millivolts = 500.0
   battery.chips[1].wires = [:broken, :broken, :loose(2756.0), :loose(5262.0)]
   with Bus = edit battery {
-    var monitor = Monitor(layout, cellchain.lifepo4, heat)
+    var monitor = small_site.new_monitor()
     monitor.scan()
     expect monitor.diagnose()[4..6] == [:dead, :weak] and monitor.charging() is :refused(_)
   }
