@@ -31,6 +31,8 @@
   draining began, or since the Monitor was made.
 - A stuck resistor stops all measuring, and so all charging, until it's mended.
 - A wire is blamed only if it fails two tests in a row. After just one, its cells are `unsteady`.
+- A chip's cells are also `unsteady` if one reads over 25 mV below, or 300 mV above, both of its
+  readings under the test currents. So a load that switches just then stops charging for one scan.
 - A cell that looks dead on a chip with a bad wire is `obscured`, as are its neighbors on that chip,
   until the wire is mended.
 - Once a chip has answered from beyond the listed ones, charging is refused until a new Monitor is made.

@@ -17,6 +17,9 @@ const ripple = 25
 const loose_swing = 200
 const broken_swing = 1500
 
+// Wires that are too good to blame can lower a cell's reading by this much under both currents.
+const most_squeeze = 300
+
 const wires_per_chip = channels_per_chip + 1
 
 // Wire n is below a chip's cell n, and above its cell n - 1.
@@ -54,7 +57,7 @@ pub fn WireTester.run(edit self, edit link: Link, measured: [Sample?]) {
 
   @pull_both_ways(edit link)
   for at in 0..@chip_count {
-    @first[at] = @grade_chip(at, measured[at], link.cells_per_chip[at])
+    @first[at] = @grade_and_compare(at, measured[at], link.cells_per_chip[at])
   }
 
   if @first.any(found => found is some(wires) and wires.any(wire => wire is not :sound)) {
@@ -102,6 +105,35 @@ fn WireTester.grade_chip(self, chip: Size, measured: Sample?, cell_count: CellCo
     (try @pulled_down[chip]).millivolts,
     cell_count,
   )
+}
+
+// A wire may have been open for the plain conversion, and have made contact since. It passes, but
+// the voltage that it held disagrees with the test's. So does one from before a change of load.
+fn WireTester.grade_and_compare(
+  self,
+  chip: Size,
+  measured: Sample?,
+  cell_count: CellCount,
+) -> Wires? {
+  require chip < @chip_count
+
+  var wires = try @grade_chip(chip, measured, cell_count)
+  plain = (try measured).millivolts
+  up = (try @pulled_up[chip]).millivolts
+  down = (try @pulled_down[chip]).millivolts
+  for cell in 0..cell_count {
+    has_passed = wires[cell] is :sound and wires[cell + 1] is :sound
+    if has_passed and not agrees(plain[cell], up[cell], down[cell]) {
+      withhold(edit wires[..cell_count + 1])
+    }
+  }
+
+  wires
+}
+
+// The test currents can push a cell's two inputs together both times, but never apart both times.
+fn agrees(plain: Millivolts, up: Millivolts, down: Millivolts) -> Bool {
+  min(up, down) - ripple <= plain <= max(up, down) + most_squeeze
 }
 
 fn grade(plain: Voltages, up: Voltages, down: Voltages, cell_count: CellCount) -> Wires {

@@ -151,3 +151,20 @@ test "they're still noticed once the test currents have left the inputs adrift" 
   with Bus = edit battery { _ = tested_chip(5) }
   expect faults(battery).all(fault => fault == :obscured)
 }
+
+test agrees {
+  3275, 3300, 3400 => true
+  3274, 3300, 3400 => false
+  3274, 3400, 3300 => false
+  3700, 3400, 3300 => true
+  3701, 3400, 3300 => false
+}
+
+type FairOhms = Int where 0 <= it <= 1000
+type FairWires = List<FairOhms> where 2 <= it.size <= 13
+
+test "wires of up to a kilohm all pass" (ohms: FairWires) {
+  var battery = Battery([ohms.size - 1], 3300.0)
+  battery.chips[0].wires = ohms.map(it => simulator.Wire.loose(F64(it)))
+  expect faults(battery).all(fault => fault is none)
+}

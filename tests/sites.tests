@@ -40,17 +40,24 @@ pub type Level = Int where 0 <= it <= 30
 pub type Event =
   | drift(Place, Level)
   | set_cell(Place, protocol.Millivolts)
+  | switch_load(Level)  // Every cell moves by the same amount, up to 300 mV either way.
   | loosen_wire(Place, Place, u16)
   | break_wire(Place, Place)
+  | mend_wire(Place, Place)
   | miss(Place, Command, Level)
   | reset_chip(Place)
   | heat_board(Place, u8)
   | break_thermometer(Place)
   | stick_resistor(Place)
   | cut_cable(Place)
+  | mend_cable
   | add_noise(Level)
   | restart_program
   | repair
+
+pub fn Event.moves_voltages(self) -> Bool {
+  self is :drift(_, _) | :set_cell(_, _) | :switch_load(_) | :repair
+}
 
 fn Battery.cell(self, place: Place) -> edit simulator.Cell { @cells[place % @cells.size] }
 fn Battery.chip(self, place: Place) -> edit simulator.Chip { @chips[place % @chips.size] }
@@ -65,14 +72,19 @@ pub fn Site.inflict(self, event: Event, edit battery: Battery) {
     :drift(cell, level) =>
       battery.cell(cell).millivolts = F64(@chemistry.limits.highest - 270 + 10 * level)
     :set_cell(cell, millivolts) => battery.cell(cell).millivolts = F64(millivolts)
+    :switch_load(level) => for edit cell in battery.cells {
+      cell.millivolts = (cell.millivolts + F64(20 * level - 300)).clamp(0.0, 5000.0)
+    }
     :loosen_wire(chip, number, ohms) => battery.set_wire(chip, number, :loose(F64(ohms)))
     :break_wire(chip, number) => battery.set_wire(chip, number, :broken)
+    :mend_wire(chip, number) => battery.set_wire(chip, number, :sound)
     :miss(chip, command, level) => battery.chip(chip).commands_to_miss.grow_by(level % 5, command)
     :reset_chip(chip) => battery.chip(chip).reset()
     :heat_board(chip, celsius) => battery.chip(chip).celsius = F64(celsius)
     :break_thermometer(chip) => battery.chip(chip).has_broken_thermometer = true
     :stick_resistor(cell) => battery.cell(cell).is_resistor_stuck = true
     :cut_cable(chip) => battery.cut_after = chip % battery.chips.size
+    :mend_cable => battery.cut_after = none
     :add_noise(level) => battery.noise = F64(level) / 100.0
     :restart_program => {}
     :repair => @repair(edit battery)

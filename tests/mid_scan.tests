@@ -1,0 +1,199 @@
+// Changes the battery between the transfers of a single scan.
+
+import cellchain { Monitor }
+import random
+import cellchain/protocol { Bus, Command }
+import cellchain/simulator { Battery }
+import ./sites { Chemistry, Event, Level, Place, Site, small_site }
+
+// How many transfers of a scan come before a change. A scan with no faults makes about ten.
+type Turn = Int where 0 <= it < 16
+type Changes = List<(Turn, Event)> where it.size <= 4
+
+// The battery as it was when a request was sent.
+data Snapshot { code: u8, battery: Battery }
+
+type Rig { site: Site, battery: Battery, changes: Changes = [], history: List<Snapshot> = [] }
+
+Rig is Bus {
+  fn transfer(edit self, request: [u8], edit reply: [u8]) {
+    for (turn, event) in @changes {
+      if turn == @history.size { @site.inflict(event, edit @battery) }
+    }
+
+    @history.push(Snapshot { code: request[0], battery: @battery })
+    with Bus = edit @battery { Bus.transfer(request, edit reply) }
+  }
+
+  fn wait(edit self, time: Duration) { @battery.pass_time(time) }
+  fn now(self) -> Duration { @battery.time }
+}
+
+type Trial { rig: Rig, monitor: Monitor }
+
+fn Trial.new(site: Site, seed: Int = 0) -> Trial {
+  var rig = Rig { site, battery: site.unbalanced_battery(seed) }
+  monitor = with Bus = edit rig { site.new_monitor() }
+  Trial { rig, monitor }
+}
+
+// Judges the scan too, and returns whether charging is allowed.
+fn Trial.scan(edit self, changes: Changes) -> Bool {
+  @rig.changes = changes
+  @rig.history.clear()
+  may_charge = with Bus = edit @rig {
+    @monitor.scan()
+    @monitor.charging() is :allowed_until(_)
+  }
+
+  for at, cell in @monitor.cells {
+    match cell.reading {
+      :valid(millivolts) => @expect_true_reading(at, F64(millivolts))
+      :invalid(:bad_wire(negative, positive)) => {
+        if negative.is_bad() { @expect_fair_blame(cell.chip, cell.channel) }
+        if positive.is_bad() { @expect_fair_blame(cell.chip, cell.channel + 1) }
+      }
+      :invalid(_) => {}
+    }
+
+    if cell.is_draining { @expect_safe_to_drain(at) }
+  }
+
+  if may_charge { @expect_safe_to_charge() }
+  expect @rig.battery.neighbor_clashes == 0 and @rig.battery.spoiled_conversions == 0
+  may_charge
+}
+
+// The battery as it was at the latest plain conversion.
+fn Trial.measured(self) -> read Battery {
+  found = @rig.history.last_where(it => it.code == Command.measure.code) else panic("not measured")
+  found.battery
+}
+
+fn Trial.expect_true_reading(self, at: Size, millivolts: F64) {
+  cell = @monitor.cells[at]
+  measured = @measured()
+  expect @monitor.measured_at <= measured.time
+  if not measured.chips[cell.chip].wires[cell.channel..cell.channel + 2].has(:broken) {
+    expect (millivolts - measured.cells[at].millivolts).abs() < 1.0
+  } else if millivolts >= 500.0 {
+    // The wire made contact again before it was tested, or its cell left it no room to swing. What
+    // it held has to be close to a voltage that the cell had, if it doesn't read as dead.
+    expect @rig.history.any(it => millivolts > it.battery.cells[at].millivolts - 250.0)
+    expect @rig.history.any(it => millivolts < it.battery.cells[at].millivolts + 550.0)
+  }
+}
+
+// A decision is exactly right, unless a wire made contact again between the plain conversion and
+// its test. Then it's only as good as the readings, which `expect_true_reading` limits.
+fn Trial.was_fully_wired(self) -> Bool {
+  @measured().chips.all(chip => not chip.wires.has(:broken))
+}
+
+fn Trial.expect_safe_to_charge(self) {
+  for at, chip in @rig.battery.chips {
+    for wire in 0..chip.wires.size {
+      expect @rig.history.any(it => it.battery.chips[at].wires[wire] is not :broken)
+    }
+  }
+
+  if not @was_fully_wired() { return }
+  limits = @rig.site.chemistry.limits
+  for cell in @measured().cells {
+    expect F64(limits.lowest - 1) < cell.millivolts < F64(limits.highest + 1)
+  }
+}
+
+fn Trial.expect_safe_to_drain(self, at: Size) {
+  if not @was_fully_wired() { return }
+  measured = @measured()
+  expect measured.cells.any(other => other.millivolts < measured.cells[at].millivolts)
+}
+
+// A load that switches during each of two tests looks just like a loose wire.
+fn Trial.expect_fair_blame(self, chip: Size, wire: Size) {
+  was_bad = @rig.history.any(it => it.battery.chips[chip].wires[wire] is not :sound)
+  steps = @rig.changes.count(((_, event)) => event.moves_voltages())
+  expect was_bad or steps >= 2
+}
+
+type Steps = List<(Changes, Level)> where it.size <= 8
+
+test "nothing that changes during a scan does harm, and the driver recovers" (
+  site: Site,
+  steps: Steps,
+  seed: Int,
+) {
+  var trial = Trial(site, seed)
+  for (changes, delay) in steps {
+    // The driver doesn't yet cope with a resistor that sticks during a scan.
+    _ = trial.scan(changes.filter(((_, event)) => event is not :stick_resistor(_)))
+    trial.rig.battery.pass_time(100ms * delay)
+  }
+
+  expect trial.scan([(0, :repair)])
+}
+
+// Generated faults tend to pile up, and then little is decided. These soon go away, and keep
+// striking the same few wires.
+test "nor do faults that come and go" (site: Site, seed: Int) {
+  var trial = Trial(site, seed), rng = random.new(seed)
+  for _ in 0..15 {
+    (chip, wire) = (rng.below(48), rng.below(47))
+    for _ in 0..3 {
+      var changes: Changes = []
+      for _ in 0..=rng.below(4) {
+        changes.push((rng.below(14), draw_event(chip, wire, edit rng)))
+      }
+
+      _ = trial.scan(changes)
+      trial.rig.battery.pass_time(100ms * rng.below(25))
+    }
+
+    expect trial.scan([(0, :repair)])
+  }
+}
+
+fn draw_event(chip: Place, first_wire: Place, edit rng: random.Rng) -> Event {
+  wire = first_wire + rng.below(2)
+  match rng.below(14) {
+    0 | 1 => :break_wire(chip, wire)
+    2 | 3 => :loosen_wire(chip, wire, u16(rng.below(64) << rng.below(11)))
+    4..=6 => :mend_wire(chip, wire)
+    7 => :switch_load(rng.below(31))
+    8 => :set_cell(rng.below(48), rng.below(5001))
+    9 => :cut_cable(chip)
+    10 | 11 => :mend_cable
+    12 => :reset_chip(chip)
+    else => :miss(chip, Command.all[rng.below(Command.all.size)], rng.below(4))
+  }
+}
+
+test "a wire that makes and breaks, at any two moments, never misleads the driver" {
+  chemistry = each(Chemistry.all)
+  wire = each(0..=3)
+  ohms = each(u16(300), 1000, 5000)
+  for breaks in 0..10 {
+    for makes in breaks..10 {
+      var trial = Trial(Site { layout: [3], chemistry, board_milliwatts: 3000 })
+
+      // The last test current leaves the input low, and it stays there if the wire then opens.
+      _ = trial.scan([(0, :loosen_wire(0, wire, ohms))])
+      _ = trial.scan([(breaks, :break_wire(0, wire)), (makes, :mend_wire(0, wire))])
+      expect not trial.rig.battery.draining().has(1)
+      for at, cell in trial.monitor.cells {
+        :valid(millivolts) = cell.reading else continue
+        expect (F64(millivolts) - trial.rig.battery.cells[at].millivolts).abs() < 1.0
+      }
+    }
+  }
+}
+
+test "a wire that's open just while it's measured doesn't hide an overcharged cell" {
+  var trial = Trial(small_site)
+  _ = trial.scan([(0, :set_cell(0, 3700)), (0, :loosen_wire(0, 1, 1500))])
+  expect not trial.scan([(0, :break_wire(0, 1)), (3, :mend_wire(0, 1))])
+  expect trial.rig.battery.draining() == []
+  expect trial.monitor.diagnose()
+    == List.filled(4, cellchain.Diagnosis.unmeasured(:unsteady)) + [:good, :good, :good, :good]
+}
