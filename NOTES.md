@@ -29,7 +29,9 @@
   readings in that scan, and its earlier ones are dropped.
 - If a chip doesn't answer, the others are read only once 2 seconds have passed since the last
   draining began, or since the Monitor was made.
-- A stuck resistor stops all measuring, and so all charging, until it's mended.
+- A stuck resistor stops all measuring, and so all charging, until it's mended. If its chip is silent,
+  or it sticks during a scan that finds another fault, it goes unseen. Nothing is charged or drained
+  then, but its cell and its neighbors may be diagnosed from a disturbed reading.
 - A wire is blamed only if it fails two tests in a row. After just one, its cells are `unsteady`.
 - A chip's cells are also `unsteady` if one reads over 25 mV below, or 300 mV above, both of its
   readings under the test currents. So a load that switches just then stops charging for one scan.

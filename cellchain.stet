@@ -150,6 +150,12 @@ pub fn Monitor.scan(edit self) uses protocol.Bus {
   claim Link.convert called or @cells.all(cell => cell.reading is :invalid(_))
   claim before Link.drain { Link.convert called }
 
+  // Readings can only allow charging or draining if every chip has said, both before and after they
+  // were taken, that its resistors are off.
+  claim @cells.any(cell => cell.reading is :invalid(_)) or last Link.confirm_pause returned true
+  claim before Link.drain { last Link.confirm_pause returned true }
+  claim before Link.convert { Link.confirm_pause never called }
+
   // Whatever is sent to the resistors keeps the rules, and there's no other way to them.
   claim before Link.drain(_, chosen) {
     balance.spares_lowest(chosen, old @limits) and balance.keeps_neighbors_apart(chosen)
@@ -158,7 +164,7 @@ pub fn Monitor.scan(edit self) uses protocol.Bus {
   claim every Link.drain(_, chosen) returned _ { chosen == @cells }
   claim balance.keeps_heat_limits(@cells, @samples, old @limits, old @heat)
   claim Link.drain.calls.size <= 1
-  claim never uses Bus.transfer except [Link.pause, Link.convert, Link.drain]
+  claim never uses Bus.transfer except [Link.pause, Link.confirm_pause, Link.convert, Link.drain]
 
   // The bytes on the bus turn on just the chosen resistors, so they keep the rules too.
   claim switches.sent_just(@cells, @link.chips.size)
@@ -172,7 +178,7 @@ pub fn Monitor.scan(edit self) uses protocol.Bus {
   claim Link.drain called or @cells.all(cell => not cell.is_draining)
 
   // However long the chain is, and whatever goes wrong, that's at most a pause and five conversions
-  // of six transfers each, and one write.
+  // of six transfers each, and one write. Confirming the pause only follows three conversions.
   claim Bus.transfer.calls.size <= 37
 
   for edit cell in @cells { cell.is_draining = false }
@@ -185,6 +191,15 @@ pub fn Monitor.scan(edit self) uses protocol.Bus {
 
   Bus.wait(@timing.settle)
   @measure()
+  if @cells.any(cell => cell.reading is :invalid(_)) { return }
+
+  // These readings could allow charging and draining, so make sure that no resistor stuck
+  // meanwhile.
+  if not @link.confirm_pause() {
+    @record_failed_pause(should_be_off: true)
+    return
+  }
+
   if @has_unlisted_cells or not @is_fresh(Bus.now()) { return }
   @planner.choose(edit @cells[..], @samples, @limits, @heat)
   if @cells.any(cell => cell.is_draining) {
@@ -234,13 +249,13 @@ table is_quiet(pause: Pause, has_timed_out: Bool) -> Bool {
   :some_on     | _ => false
 }
 
-fn Monitor.record_failed_pause(edit self, has_timed_out: Bool) {
+fn Monitor.record_failed_pause(edit self, should_be_off: Bool) {
   for edit cell in @cells {
     cell.reading = :invalid(match @link.chips[cell.chip].conducting {
       none => :no_answer
 
       // Until its timer has run out, the chip may just have missed the commands.
-      some(bits) if has_timed_out and ((bits >> cell.channel) & 1) == 1 => :stuck_resistor
+      some(bits) if should_be_off and ((bits >> cell.channel) & 1) == 1 => :stuck_resistor
       some(_) => :not_paused
     })
   }
@@ -251,18 +266,34 @@ fn Monitor.record_failed_pause(edit self, has_timed_out: Bool) {
 // reading.
 fn Monitor.measure(edit self) {
   claim Bus.transfer.calls.size <= 30
+  claim Bus.transfer.calls.size <= 18 or @cells.any(cell => cell.reading is :invalid(_))
   claim switches.sent_no_drain()
 
   @measured_at = Bus.now()
   @link.convert(:measure, edit @samples[..])
   @has_unlisted_cells = @link.has_extra_chip or @has_voltage_on_unused_channel()
   @tester.run(edit @link, @samples)
-  for edit cell in @cells {
+  for at, edit cell in @cells {
+    invariant every done in @cells[..at] {
+      if done.reading is :valid(_) {
+        @tester.has_passed(done.chip, done.channel)
+          and @tester.has_passed(done.chip, done.channel + 1)
+      }
+    }
+
     cell.reading = match (@samples[cell.chip], @tester.fault(cell.chip, cell.channel)) {
       (_, some(fault)) => :invalid(fault)
       (none, none) => :invalid(:no_answer)
       (some(sample), none) => :valid(sample.millivolts[cell.channel])
     }
+  }
+
+  prove every chip, cell_count in @link.cells_per_chip {
+    every wire in 0..=cell_count {
+      @tester.has_passed(chip, wire) or @cells.any(cell => cell.reading is :invalid(_))
+    }
+  } by {
+    cells.lists_each_cell(@cells, @link.cells_per_chip, chip, max(wire - 1, 0))
   }
 }
 

@@ -220,11 +220,11 @@ test "a board with a broken thermometer drains nothing, and the others carry on"
   expect scanned().charging() is :allowed_until(_) and Bus.draining() == [5]
 }
 
-test "a healthy scan takes 93 bytes a chip, plus 32" {
+test "a healthy scan takes 98 bytes a chip, plus 35" {
   chip_count = each(1, 2, 16)
   long = List<CellCount>.filled(chip_count, 12)
   var battery = Battery(long, 3450.0)
   battery.cells[11].millivolts = 3600.0
   with Bus = edit battery { _ = scanned(long) }
-  expect battery.bytes_moved == 93 * chip_count + 32 and battery.draining() == [11]
+  expect battery.bytes_moved == 98 * chip_count + 35 and battery.draining() == [11]
 }

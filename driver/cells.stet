@@ -54,3 +54,18 @@ pub spec fn are_in_place(all_cells: [Cell], cells_per_chip: [CellCount]) -> Bool
       and at == cells_below(cell.chip, cells_per_chip) + cell.channel
   }
 }
+
+pub proof fn lists_each_cell(
+  all_cells: [Cell],
+  cells_per_chip: [CellCount],
+  chip: Int,
+  channel: Int,
+) {
+  require is_in_chain_order(all_cells, cells_per_chip)
+  require 0 <= chip < cells_per_chip.size, 0 <= channel < cells_per_chip[chip]
+  claim any cell in all_cells { cell.chip == chip and cell.channel == channel }
+
+  at = cells_below(chip, cells_per_chip) + channel
+  prove 0 <= at < all_cells.size
+  prove all_cells[at].chip == chip
+}

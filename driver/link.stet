@@ -59,25 +59,51 @@ pub fn Link.pause(edit self) -> Pause {
   for edit chip in @chips { chip.conducting = none }
   for _ in 0..max_attempts {
     send(:pause)
-    @read_status()
+
+    // One more block than there are chips is read, to see that the chain ends where it should.
+    @read_status(@chips.size + 1)
+    @look_for_extra_chip()
     if @chips.all(chip => chip.conducting == 0) { return :all_off }
   }
 
-  is_any_on = @chips.any(chip => chip.conducting is some(bits) and bits != 0)
-  if is_any_on { :some_on } else { :unconfirmed }
+  if @is_any_on() { :some_on } else { :unconfirmed }
 }
 
-fn Link.read_status(edit self) {
-  // One more block than there are chips is read, to see that the chain ends where it should.
+// Asks again, without another pause, and returns whether every chip says that its resistors are
+// off.
+pub fn Link.confirm_pause(edit self) -> Bool {
+  claim Bus.transfer.calls.size <= max_attempts
+  claim switches.sent_no_drain()
+  claim result == @chips.all(chip => chip.conducting == 0)
+
+  for edit chip in @chips { chip.conducting = none }
+  for _ in 0..max_attempts {
+    @read_status(@chips.size)
+    if @chips.all(chip => chip.conducting == 0) { return true }
+    if @is_any_on() { return false }
+  }
+
+  false
+}
+
+fn Link.is_any_on(self) -> Bool {
+  @chips.any(chip => chip.conducting is some(bits) and bits != 0)
+}
+
+// An open line reads noise, which passes a CRC now and then. So the last chip has to answer too.
+fn Link.look_for_extra_chip(edit self) {
   size = protocol.status_block_size
   end = @chips.size * size
-  Bus.transfer(frame(:read_status), edit @buffer[..end + size])
-
-  // An open line reads noise, which passes a CRC now and then. So the last chip has to answer too.
   if protocol.is_intact(@buffer[end..end + size]) and protocol.is_intact(@buffer[end - size..end]) {
     @has_extra_chip = true
   }
+}
 
+fn Link.read_status(edit self, block_count: Size) {
+  require @chips.size <= block_count <= @chips.size + 1
+
+  size = protocol.status_block_size
+  Bus.transfer(frame(:read_status), edit @buffer[..block_count * size])
   for at in 0..@chips.size {
     block = @buffer[at * size..at * size + size]
     if protocol.is_intact(block) {

@@ -67,3 +67,10 @@ test "a chain that's longer than the driver was told is noticed, and remembered"
   Bus.chips[1].commands_to_miss = [:read_status]
   expect link.pause() == :all_off and link.has_extra_chip
 }
+
+test "a pause isn't confirmed by a chip's earlier answer" {
+  var link = paused_link()
+  misses = each(0..=3)
+  Bus.chips[each(0, 1)].commands_to_miss = List.filled(misses, :read_status)
+  expect link.confirm_pause() == (misses < 3)
+}

@@ -6,9 +6,10 @@
 
 must only panic explicitly
 
-import ../protocol { CellCount, Millivolts, channels_per_chip, full_scale }
+import ../protocol { Bus, CellCount, Millivolts, channels_per_chip, full_scale }
 import ./cells { Channel, Fault, Wire }
 import ./link { Link, Sample }
+import ./switches
 
 // How much a cell's own voltage may differ between the two conversions.
 const ripple = 25
@@ -54,9 +55,14 @@ pub fn WireTester.new(chip_count: Size) -> WireTester {
 // between the two conversions looks like a swing, so a test that finds one is repeated.
 pub fn WireTester.run(edit self, edit link: Link, measured: [Sample?]) {
   require link.chips.size == @chip_count, measured.size == @chip_count
+  claim switches.sent_no_drain()
+  claim Bus.transfer.calls.size <= 24
+  claim Bus.transfer.calls.size <= 12 or not @has_passed_all(link.cells_per_chip)
 
   @pull_both_ways(edit link)
   for at in 0..@chip_count {
+    invariant every chip in 0..at { passes_unused(@first[chip], link.cells_per_chip[chip]) }
+
     @first[at] = @grade_and_compare(at, measured[at], link.cells_per_chip[at])
   }
 
@@ -74,6 +80,7 @@ pub fn WireTester.run(edit self, edit link: Link, measured: [Sample?]) {
 // tests found it bad, and a cell is only believed if neither did.
 pub fn WireTester.fault(self, chip: Size, channel: Channel) -> Fault? {
   require chip < @chip_count
+  claim (result is none) == (@has_passed(chip, channel) and @has_passed(chip, channel + 1))
 
   first = @first[chip] else return :no_answer
   second = @second[chip] else return :no_answer
@@ -83,6 +90,21 @@ pub fn WireTester.fault(self, chip: Size, channel: Channel) -> Fault? {
   if negative is :unknown or positive is :unknown { return :obscured }
   is_steady = first[channel] == second[channel] and first[channel + 1] == second[channel + 1]
   if is_steady { none } else { :unsteady }
+}
+
+// Whether the latest run found a wire sound each time that it tested it.
+pub spec fn WireTester.has_passed(self, chip: Int, wire: Int) -> Bool {
+  @first.get(chip) is some(some(first))
+    and @second.get(chip) is some(some(second))
+    and 0 <= wire < wires_per_chip
+    and first[wire] is :sound
+    and second[wire] is :sound
+}
+
+pub spec fn WireTester.has_passed_all(self, cells_per_chip: [CellCount]) -> Bool {
+  every chip, cell_count in cells_per_chip {
+    every wire in 0..=cell_count { @has_passed(chip, wire) }
+  }
 }
 
 fn milder(a: Wire, b: Wire) -> Wire {
@@ -116,6 +138,7 @@ fn WireTester.grade_and_compare(
   cell_count: CellCount,
 ) -> Wires? {
   require chip < @chip_count
+  claim passes_unused(result, cell_count)
 
   var wires = try @grade_chip(chip, measured, cell_count)
   plain = (try measured).millivolts
@@ -237,4 +260,10 @@ spec fn explains(actual: Swings, up: Voltages, down: Voltages, cell_count: CellC
 
 spec fn is_within(swings: Swings, limits: Swings) -> Bool {
   every at in 0..wires_per_chip { swings[at] <= limits[at] }
+}
+
+spec fn passes_unused(found: Wires?, cell_count: CellCount) -> Bool {
+  if found is some(wires) {
+    every at in cell_count + 1..wires_per_chip { wires[at] is :sound }
+  }
 }

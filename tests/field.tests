@@ -4,7 +4,7 @@ import cellchain { Monitor }
 import random
 import cellchain/protocol { Bus, CellCount }
 import cellchain/simulator { Battery }
-import ./sites { Event, Level, Site, small_site }
+import ./sites { Event, Level, Site, is_stuck, small_site }
 
 fn expect_true_reading(battery: Battery, cell: cellchain.Cell, millivolts: Int, actual: F64) {
   wires = battery.chips[cell.chip].wires
@@ -29,7 +29,7 @@ fn expect_no_harm(site: Site, battery: Battery, monitor: Monitor, may_charge: Bo
   }
 
   for i, cell in monitor.cells {
-    if battery.is_stuck(i) {
+    if is_stuck(battery, i) {
       expect cell.reading is :invalid(:stuck_resistor | :not_paused | :no_answer)
     } else {
       expect cell.reading != :invalid(:stuck_resistor)
@@ -37,8 +37,7 @@ fn expect_no_harm(site: Site, battery: Battery, monitor: Monitor, may_charge: Bo
 
     if cell.reading is :valid(millivolts) {
       // A silent chip can't report a stuck resistor, which lifts the next chip's nearest cell.
-      lift = 40.0 * F64(Int(battery.is_stuck(i - 1)) + Int(battery.is_stuck(i + 1)))
-      expect_true_reading(battery, cell, millivolts, min(voltages[i] + lift, 5000.0))
+      expect_true_reading(battery, cell, millivolts, sites.expected_reading(battery, i))
     }
 
     if not cell.is_draining { continue }
@@ -52,11 +51,9 @@ fn expect_no_harm(site: Site, battery: Battery, monitor: Monitor, may_charge: Bo
 
   // Unless the chain couldn't be paused, only what this scan chose is switched on.
   if monitor.cells.any(cell => cell.reading is :valid(_)) {
-    expect battery.draining().all(i => monitor.cells[i].is_draining or battery.is_stuck(i))
+    expect battery.draining().all(i => monitor.cells[i].is_draining or is_stuck(battery, i))
   }
 }
-
-fn Battery.is_stuck(self, at: Int) -> Bool { @cells.get(at)?.is_resistor_stuck else false }
 
 // Returns whether charging is allowed.
 fn scan_and_judge(site: Site, edit battery: Battery, edit monitor: Monitor) -> Bool {
@@ -70,7 +67,7 @@ fn scan_and_judge(site: Site, edit battery: Battery, edit monitor: Monitor) -> B
   if battery.spoiled_conversions > spoiled_before {
     stuck = battery.draining()
     expect not stuck.is_empty()
-    expect stuck.all(i => battery.is_stuck(i) and monitor.cells[i].reading == :invalid(:no_answer))
+    expect stuck.all(i => is_stuck(battery, i) and monitor.cells[i].reading == :invalid(:no_answer))
     expect not may_charge and monitor.cells.all(cell => not cell.is_draining)
   }
 

@@ -17,8 +17,8 @@ type Rig { site: Site, battery: Battery, changes: Changes = [], history: List<Sn
 
 Rig is Bus {
   fn transfer(edit self, request: [u8], edit reply: [u8]) {
-    for (turn, event) in @changes {
-      if turn == @history.size { @site.inflict(event, edit @battery) }
+    for (turn, event) in copy @changes {
+      if turn == @history.size { @inflict(event) }
     }
 
     @history.push(Snapshot { code: request[0], battery: @battery })
@@ -28,6 +28,19 @@ Rig is Bus {
   fn wait(edit self, time: Duration) { @battery.pass_time(time) }
   fn now(self) -> Duration { @battery.time }
 }
+
+// A resistor only comes unstuck between scans. No chip could report one that came on and went off
+// again between two requests for its status.
+fn Rig.inflict(edit self, event: Event) {
+  earlier = copy @battery.cells
+  @site.inflict(event, edit @battery)
+  if @history.is_empty() { return }
+  for at, cell in earlier {
+    if cell.is_resistor_stuck { @battery.cells[at].is_resistor_stuck = true }
+  }
+}
+
+fn Battery.has_stuck_resistor(self) -> Bool { @cells.any(cell => cell.is_resistor_stuck) }
 
 type Trial { rig: Rig, monitor: Monitor }
 
@@ -60,8 +73,21 @@ fn Trial.scan(edit self, changes: Changes) -> Bool {
   }
 
   if may_charge { @expect_safe_to_charge() }
-  expect @rig.battery.neighbor_clashes == 0 and @rig.battery.spoiled_conversions == 0
+  if may_charge or @monitor.cells.any(cell => cell.is_draining) { @expect_all_were_off() }
+  if not @rig.battery.has_stuck_resistor() {
+    expect @rig.battery.spoiled_conversions == @rig.history[0].battery.spoiled_conversions
+    expect @rig.battery.neighbor_clashes == @rig.history[0].battery.neighbor_clashes
+  }
+
   may_charge
+}
+
+// Only a resistor that sticks just as the scan ends can go unseen.
+fn Trial.expect_all_were_off(self) {
+  expect @rig.battery.spoiled_conversions == @rig.history[0].battery.spoiled_conversions
+  expect @rig.history.all(
+    it => it.code == Command.drain.code or not it.battery.has_stuck_resistor()
+  )
 }
 
 // The battery as it was at the latest plain conversion.
@@ -75,7 +101,7 @@ fn Trial.expect_true_reading(self, at: Size, millivolts: F64) {
   measured = @measured()
   expect @monitor.measured_at <= measured.time
   if not measured.chips[cell.chip].wires[cell.channel..cell.channel + 2].has(:broken) {
-    expect (millivolts - measured.cells[at].millivolts).abs() < 1.0
+    expect (millivolts - sites.expected_reading(measured, at)).abs() < 1.0
   } else if millivolts >= 500.0 {
     // The wire made contact again before it was tested, or its cell left it no room to swing. What
     // it held has to be close to a voltage that the cell had, if it doesn't read as dead.
@@ -126,8 +152,7 @@ test "nothing that changes during a scan does harm, and the driver recovers" (
 ) {
   var trial = Trial(site, seed)
   for (changes, delay) in steps {
-    // The driver doesn't yet cope with a resistor that sticks during a scan.
-    _ = trial.scan(changes.filter(((_, event)) => event is not :stick_resistor(_)))
+    _ = trial.scan(changes)
     trial.rig.battery.pass_time(100ms * delay)
   }
 
@@ -196,4 +221,20 @@ test "a wire that's open just while it's measured doesn't hide an overcharged ce
   expect trial.rig.battery.draining() == []
   expect trial.monitor.diagnose()
     == List.filled(4, cellchain.Diagnosis.unmeasured(:unsteady)) + [:good, :good, :good, :good]
+}
+
+test "a resistor that sticks after the pause doesn't get its neighbor, the lowest cell, drained" {
+  var trial = Trial(small_site)
+  trial.rig.battery.cells[2].millivolts = 3500.0
+  turn = each(2..=8)
+  expect not trial.scan([(turn, :stick_resistor(2))])
+  expect trial.rig.battery.draining() == [2]
+
+  // If it sticks between two conversions, their disagreement may be what's noticed first.
+  if turn is 3..=7 {
+    trial.rig.battery.pass_time(protocol.drain_timeout)
+    expect not trial.scan([])
+  }
+
+  expect trial.monitor.diagnose()[1..3] == [:unmeasured(:not_paused), :unmeasured(:stuck_resistor)]
 }

@@ -56,7 +56,18 @@ pub type Event =
   | repair
 
 pub fn Event.moves_voltages(self) -> Bool {
-  self is :drift(_, _) | :set_cell(_, _) | :switch_load(_) | :repair
+  self is :drift(_, _) | :set_cell(_, _) | :switch_load(_) | :stick_resistor(_) | :repair
+}
+
+pub fn is_stuck(battery: Battery, at: Int) -> Bool {
+  battery.cells.get(at)?.is_resistor_stuck else false
+}
+
+// What a cell reads through sound wires. A stuck resistor lowers it, or lifts it if it's next door.
+pub fn expected_reading(battery: Battery, at: Size) -> F64 {
+  neighbors = Int(is_stuck(battery, at - 1)) + Int(is_stuck(battery, at + 1))
+  error = 40 * neighbors - 80 * Int(is_stuck(battery, at))
+  (battery.cells[at].millivolts + F64(error)).clamp(0.0, 5000.0)
 }
 
 fn Battery.cell(self, place: Place) -> edit simulator.Cell { @cells[place % @cells.size] }
