@@ -250,6 +250,8 @@ table is_quiet(pause: Pause, has_timed_out: Bool) -> Bool {
 }
 
 fn Monitor.record_failed_pause(edit self, should_be_off: Bool) {
+  claim @cells.all(cell => cell.reading is :invalid(_))
+
   for edit cell in @cells {
     cell.reading = :invalid(match @link.chips[cell.chip].conducting {
       none => :no_answer

@@ -4,6 +4,7 @@ must only panic explicitly
 
 import ../protocol { Bus, CellCount, Command, Millivolts }
 import ./cells { Cell, Channel }
+import ./replies
 import ./switches
 
 // How often a step is tried before the chips that haven't done it are given up on for this scan.
@@ -54,10 +55,14 @@ pub fn Link.pause(edit self) -> Pause {
     every chip in @chips { chip.conducting == 0 }
   }
 
+  claim @is_status_as_reported()
+  claim before Link.read_status { last send(command) returned _ and command is :pause }
   claim (result is :some_on) == @chips.any(chip => chip.conducting is some(bits) and bits != 0)
 
   for edit chip in @chips { chip.conducting = none }
-  for _ in 0..max_attempts {
+  for attempt in 0..max_attempts {
+    invariant @is_status_as_reported() and Bus.transfer.calls.size == 2 * attempt
+
     send(:pause)
 
     // One more block than there are chips is read, to see that the chain ends where it should.
@@ -74,10 +79,13 @@ pub fn Link.pause(edit self) -> Pause {
 pub fn Link.confirm_pause(edit self) -> Bool {
   claim Bus.transfer.calls.size <= max_attempts
   claim switches.sent_no_drain()
+  claim @is_status_as_reported()
   claim result == @chips.all(chip => chip.conducting == 0)
 
   for edit chip in @chips { chip.conducting = none }
   for _ in 0..max_attempts {
+    invariant @is_status_as_reported()
+
     @read_status(@chips.size)
     if @chips.all(chip => chip.conducting == 0) { return true }
     if @is_any_on() { return false }
@@ -101,10 +109,22 @@ fn Link.look_for_extra_chip(edit self) {
 
 fn Link.read_status(edit self, block_count: Size) {
   require @chips.size <= block_count <= @chips.size + 1
+  claim Bus.transfer.calls.size == 1
+  claim last Bus.transfer(request, reply) returned _
+    and replies.is_request(request, :read_status)
+    and every at, chip in @chips { takes_status(chip, (old @chips)[at], reply, at) }
 
   size = protocol.status_block_size
   Bus.transfer(frame(:read_status), edit @buffer[..block_count * size])
   for at in 0..@chips.size {
+    invariant every i, chip in @chips {
+      if i < at {
+        takes_status(chip, (old @chips)[i], @buffer[..block_count * size], i)
+      } else {
+        chip == (old @chips)[i]
+      }
+    }
+
     block = @buffer[at * size..at * size + size]
     if protocol.is_intact(block) {
       @chips[at].conversions = block[0]
@@ -121,6 +141,20 @@ pub fn Link.convert(edit self, command: Command, edit samples: [Sample?]) {
   claim Bus.transfer.calls.size <= 2 * max_attempts
   claim switches.sent_no_drain()
 
+  // Each request for results follows a new command of the right kind, and time to carry it out.
+  claim before Link.read_cells {
+    send.calls.size == Link.read_cells.calls.size + 1 and after send(sent) returned _ {
+      sent == command and Bus.wait(protocol.conversion_time) called
+    }
+  }
+
+  // Each sample is from its own chip's block in the latest reply.
+  claim last Bus.transfer(request, reply) returned _
+    and replies.is_request(request, :read_cells)
+    and every at, found in samples {
+      if found is some(sample) { replies.has_sample(reply, at, sample) }
+    }
+
   for _ in 0..max_attempts {
     send(command)
     Bus.wait(protocol.conversion_time)
@@ -131,11 +165,18 @@ pub fn Link.convert(edit self, command: Command, edit samples: [Sample?]) {
 // Returns whether there's a sample from each chip that answered the pause.
 fn Link.read_cells(edit self, edit samples: [Sample?]) -> Bool {
   require samples.size == @chips.size
+  claim Bus.transfer.calls.size == 1
+  claim last Bus.transfer(request, reply) returned _
+    and replies.is_request(request, :read_cells)
+    and every at, found in samples { is_new_sample(found, (old @chips)[at], reply, at) }
 
   size = protocol.cell_block_size
   Bus.transfer(frame(:read_cells), edit @buffer[..])
   var is_complete = true
   for at in 0..samples.size {
+    invariant every i in 0..at { is_new_sample(samples[i], (old @chips)[i], @buffer, i) }
+    invariant @chips[at..] == (old @chips)[at..]
+
     samples[at] = @chips[at].accept(@buffer[at * size..at * size + size])
     if samples[at] is none and @chips[at].conducting is not none { is_complete = false }
   }
@@ -150,6 +191,16 @@ fn Chip.accept(edit self, block: [u8]) -> Sample? {
   claim if result is not none {
     old @conducting == 0 and protocol.is_intact(block) and block[0] == old @conversions +% 1
   }
+
+  claim if result is some(sample) { replies.spells_sample(block, sample) }
+
+  // A command counts even if its reply is lost, so its results can't pass for the next one's.
+  claim @conversions
+    == if old @conducting == 0 and protocol.is_intact(block) {
+      block[0]
+    } else {
+      old @conversions +% 1
+    }
 
   expected = @conversions +% 1
   @conversions = expected
@@ -233,6 +284,38 @@ fn frame(command: Command) -> [u8; protocol.command_size] {
 }
 
 fn send(command: Command) {
+  claim Bus.transfer.calls.size == 1
+  claim last Bus.transfer(request, _) returned _ and replies.is_request(request, command)
+
   var no_reply = [u8(0); 0]
   Bus.transfer(frame(command), edit no_reply)
+}
+
+// What's noted of each chip's resistors is what that chip has said during this call.
+spec fn Link.is_status_as_reported(self) -> Bool {
+  every at, chip in @chips {
+    if chip.conducting is some(bits) {
+      any Bus.transfer(request, reply) returned _ {
+        replies.is_request(request, :read_status)
+          and replies.has_status(reply, at, chip.conversions, bits)
+      }
+    }
+  }
+}
+
+spec fn takes_status(chip: Chip, earlier: Chip, reply: [u8], at: Int) -> Bool {
+  if replies.has_block(reply, at, protocol.status_block_size) {
+    chip.conducting is some(bits) and replies.has_status(reply, at, chip.conversions, bits)
+  } else {
+    chip == earlier
+  }
+}
+
+// A sample is only taken from a chip that confirmed the pause, and whose count has gone up by one.
+spec fn is_new_sample(found: Sample?, earlier: Chip, reply: [u8], at: Int) -> Bool {
+  if found is some(sample) {
+    replies.has_sample(reply, at, sample)
+      and reply[at * protocol.cell_block_size] == earlier.conversions +% 1
+      and earlier.conducting == 0
+  }
 }

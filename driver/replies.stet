@@ -1,0 +1,38 @@
+// What a reply says, going by protocol.stet. Only claims use this.
+
+import ../protocol { Command, cell_block_size, status_block_size }
+import ./link { Sample }
+
+pub spec fn is_request(request: [u8], command: Command) -> Bool {
+  request.size == protocol.command_size
+    and request[0] == command.code
+    and protocol.is_intact(request)
+}
+
+pub spec fn has_block(reply: [u8], chip: Int, size: Int) -> Bool {
+  chip >= 0
+    and protocol.crc_size <= size <= cell_block_size
+    and chip * size + size <= reply.size
+    and protocol.is_intact(reply[chip * size..chip * size + size])
+}
+
+pub spec fn has_status(reply: [u8], chip: Int, conversions: u8, conducting: u16) -> Bool {
+  start = chip * status_block_size
+  has_block(reply, chip, status_block_size)
+    and reply[start] == conversions
+    and reply.load_be16(start + 1) == conducting
+}
+
+pub spec fn has_sample(reply: [u8], chip: Int, sample: Sample) -> Bool {
+  start = chip * cell_block_size
+  has_block(reply, chip, cell_block_size)
+    and spells_sample(reply[start..start + cell_block_size], sample)
+}
+
+pub spec fn spells_sample(block: [u8], sample: Sample) -> Bool {
+  block.size == cell_block_size
+    and sample.celsius == i8.wrap(block[1])
+    and every channel in 0..protocol.channels_per_chip {
+      sample.millivolts[channel] == block.load_be16(2 + 2 * channel)
+    }
+}
