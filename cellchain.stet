@@ -150,6 +150,16 @@ pub fn Monitor.scan(edit self) uses protocol.Bus {
   claim Link.convert called or @cells.all(cell => cell.reading is :invalid(_))
   claim before Link.drain { Link.convert called }
 
+  // A scan's first conversion is its only plain one, and `measured_at` is read before it.
+  claim before Link.convert(_, command) { (command is :measure) == (Link.convert never called) }
+  claim every Monitor.measure(measured) returned _ { measured.measured_at == @measured_at }
+  claim never uses Link.convert except [Monitor.measure]
+
+  // A valid reading is its own channel's, from that conversion, and both its wires have passed.
+  claim is_plain_conversion(@samples)
+  claim every cell in @cells { is_well_founded(cell, @samples, @tester) }
+  claim Link.convert never called or @tester.has_tested(@samples, @link.cells_per_chip)
+
   // Readings can only allow charging or draining if every chip has said, both before and after they
   // were taken, that its resistors are off.
   claim @cells.any(cell => cell.reading is :invalid(_)) or last Link.confirm_pause returned true
@@ -270,18 +280,18 @@ fn Monitor.measure(edit self) {
   claim Bus.transfer.calls.size <= 30
   claim Bus.transfer.calls.size <= 18 or @cells.any(cell => cell.reading is :invalid(_))
   claim switches.sent_no_drain()
+  claim last Bus.now returned now and @measured_at == now
+  claim before Bus.now { Link.convert never called }
+  claim is_plain_conversion(@samples)
+  claim every cell in @cells { is_well_founded(cell, @samples, @tester) }
+  claim @tester.has_tested(@samples, @link.cells_per_chip)
 
   @measured_at = Bus.now()
   @link.convert(:measure, edit @samples[..])
   @has_unlisted_cells = @link.has_extra_chip or @has_voltage_on_unused_channel()
   @tester.run(edit @link, @samples)
   for at, edit cell in @cells {
-    invariant every done in @cells[..at] {
-      if done.reading is :valid(_) {
-        @tester.has_passed(done.chip, done.channel)
-          and @tester.has_passed(done.chip, done.channel + 1)
-      }
-    }
+    invariant every done in @cells[..at] { is_well_founded(done, @samples, @tester) }
 
     cell.reading = match (@samples[cell.chip], @tester.fault(cell.chip, cell.channel)) {
       (_, some(fault)) => :invalid(fault)
@@ -306,4 +316,19 @@ fn Monitor.has_voltage_on_unused_channel(self) -> Bool {
   }
 
   false
+}
+
+spec fn is_plain_conversion(samples: [Sample?]) -> Bool {
+  every Link.convert(_, command, found) returned _ {
+    if command is :measure { found == samples }
+  }
+}
+
+spec fn is_well_founded(cell: Cell, samples: [Sample?], tester: WireTester) -> Bool {
+  if cell.reading is :valid(millivolts) {
+    samples.get(cell.chip) is some(some(sample))
+      and millivolts == sample.millivolts[cell.channel]
+      and tester.has_passed(cell.chip, cell.channel)
+      and tester.has_passed(cell.chip, cell.channel + 1)
+  }
 }

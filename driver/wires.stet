@@ -58,10 +58,20 @@ pub fn WireTester.run(edit self, edit link: Link, measured: [Sample?]) {
   claim switches.sent_no_drain()
   claim Bus.transfer.calls.size <= 24
   claim Bus.transfer.calls.size <= 12 or not @has_passed_all(link.cells_per_chip)
+  claim @has_tested(measured, link.cells_per_chip)
 
   @pull_both_ways(edit link)
   for at in 0..@chip_count {
     invariant every chip in 0..at { passes_unused(@first[chip], link.cells_per_chip[chip]) }
+    invariant every chip in 0..at {
+      passes_only_steady(
+        @first[chip],
+        measured[chip],
+        @pulled_up[chip],
+        @pulled_down[chip],
+        link.cells_per_chip[chip],
+      )
+    }
 
     @first[at] = @grade_and_compare(at, measured[at], link.cells_per_chip[at])
   }
@@ -107,6 +117,16 @@ pub spec fn WireTester.has_passed_all(self, cells_per_chip: [CellCount]) -> Bool
   }
 }
 
+// Both test currents were applied during this call, and what they showed bears out each pass.
+pub spec fn WireTester.has_tested(self, measured: [Sample?], cells_per_chip: [CellCount]) -> Bool {
+  any Link.convert(_, one, up) returned _ {
+    one is :pull_up
+      and any Link.convert(_, other, down) returned _ {
+        other is :pull_down and are_borne_out(@first, measured, up, down, cells_per_chip)
+      }
+  }
+}
+
 fn milder(a: Wire, b: Wire) -> Wire {
   if Int(a) < Int(b) { a } else { b }
 }
@@ -139,12 +159,21 @@ fn WireTester.grade_and_compare(
 ) -> Wires? {
   require chip < @chip_count
   claim passes_unused(result, cell_count)
+  claim passes_only_steady(result, measured, @pulled_up[chip], @pulled_down[chip], cell_count)
 
   var wires = try @grade_chip(chip, measured, cell_count)
   plain = (try measured).millivolts
   up = (try @pulled_up[chip]).millivolts
   down = (try @pulled_down[chip]).millivolts
+  spec graded = wires
   for cell in 0..cell_count {
+    invariant only_withholds(wires, graded)
+    invariant every done in 0..cell {
+      if wires[done] is :sound and wires[done + 1] is :sound {
+        agrees(plain[done], up[done], down[done])
+      }
+    }
+
     has_passed = wires[cell] is :sound and wires[cell + 1] is :sound
     if has_passed and not agrees(plain[cell], up[cell], down[cell]) {
       withhold(edit wires[..cell_count + 1])
@@ -160,6 +189,21 @@ fn agrees(plain: Millivolts, up: Millivolts, down: Millivolts) -> Bool {
 }
 
 fn grade(plain: Voltages, up: Voltages, down: Voltages, cell_count: CellCount) -> Wires {
+  claim every cell in 0..cell_count {
+    if result[cell] is :sound and result[cell + 1] is :sound {
+      (up[cell] - down[cell]).abs() < loose_swing + ripple
+    }
+  }
+
+  // A wire is only blamed if its input must have swung, or the chip's cells all read next to
+  // nothing.
+  claim every actual: Swings {
+    if explains(actual, up, down, cell_count)
+        and up[..cell_count].sum() + down[..cell_count].sum() >= 700 {
+      every at, wire in result { not wire.is_bad() or actual[at] >= 200 }
+    }
+  }
+
   // With the whole plug out, the inputs move together and every cell reads little or nothing. If
   // even one wire were sound, the two conversions would between them show the whole of the chip's
   // supply.
@@ -188,8 +232,12 @@ fn withhold_doubtful(
   down: Voltages,
   cell_count: CellCount,
 ) {
+  claim only_withholds(wires, old wires)
+
   // No load moves a cell this far. If its wires passed all the same, no pass can be trusted.
   for cell in 0..cell_count {
+    invariant only_withholds(wires, old wires)
+
     has_moved = (plain[cell] - up[cell]).abs() >= broken_swing
     if has_moved and wires[cell] is :sound and wires[cell + 1] is :sound {
       withhold(edit wires[..cell_count + 1])
@@ -199,11 +247,17 @@ fn withhold_doubtful(
   // A cell between two such inputs looks dead.
   if wires.all(wire => wire is :sound) { return }
   for cell in 0..cell_count {
+    invariant only_withholds(wires, old wires)
+
     if max(up[cell], down[cell]) < cells.dead_below { withhold(edit wires[cell..cell + 2]) }
   }
 }
 
 fn withhold(edit wires: [Wire]) {
+  claim every at, wire in old wires {
+    wires[at] == if wire is :sound { :unknown } else { wire }
+  }
+
   for edit wire in wires {
     if wire is :sound { wire = :unknown }
   }
@@ -217,6 +271,12 @@ fn least_swings(up: Voltages, down: Voltages, cell_count: CellCount) -> Swings {
   // No swing is overstated, so a sound wire shows none.
   claim every actual: Swings {
     if explains(actual, up, down, cell_count) { is_within(result, actual) }
+  }
+
+  // No swing is overlooked: a cell's two readings only differ if one of its wires shows one.
+  claim every cell in 0..cell_count {
+    up[cell] - down[cell] - ripple <= result[cell + 1]
+      and down[cell] - up[cell] - ripple <= result[cell]
   }
 
   var swings = [0; wires_per_chip], carried = 0
@@ -262,8 +322,52 @@ spec fn is_within(swings: Swings, limits: Swings) -> Bool {
   every at in 0..wires_per_chip { swings[at] <= limits[at] }
 }
 
+spec fn only_withholds(wires: Wires, earlier: Wires) -> Bool {
+  every at, wire in earlier {
+    wires[at] == wire or (wire is :sound and wires[at] is :unknown)
+  }
+}
+
 spec fn passes_unused(found: Wires?, cell_count: CellCount) -> Bool {
   if found is some(wires) {
     every at in cell_count + 1..wires_per_chip { wires[at] is :sound }
   }
+}
+
+spec fn are_borne_out(
+  found: [Wires?],
+  plain: [Sample?],
+  up: [Sample?],
+  down: [Sample?],
+  cells_per_chip: [CellCount],
+) -> Bool {
+  count = cells_per_chip.size
+  found.size == count
+    and plain.size == count
+    and up.size == count
+    and down.size == count
+    and every chip in 0..count {
+      passes_only_steady(found[chip], plain[chip], up[chip], down[chip], cells_per_chip[chip])
+    }
+}
+
+spec fn passes_only_steady(
+  found: Wires?,
+  measured: Sample?,
+  pulled_up: Sample?,
+  pulled_down: Sample?,
+  cell_count: CellCount,
+) -> Bool {
+  wires = found else return true
+  (some(plain), some(up), some(down)) = (measured, pulled_up, pulled_down) else return false
+  every cell in 0..cell_count {
+    if wires[cell] is :sound and wires[cell + 1] is :sound {
+      held_steady(plain.millivolts[cell], up.millivolts[cell], down.millivolts[cell])
+    }
+  }
+}
+
+// These are README.md's numbers, so that the claims don't loosen along with the constants.
+spec fn held_steady(plain: Int, up: Int, down: Int) -> Bool {
+  -225 < up - down < 225 and min(up, down) - 25 <= plain <= max(up, down) + 300
 }
