@@ -229,6 +229,7 @@ pub fn Monitor.charging(self) -> Charging uses protocol.Bus {
         and @measured_at <= now < @measured_at + @timing.max_age)
 
   claim if result is :allowed_until(end) { end == @measured_at + @timing.max_age }
+  claim if result is :refused(refusal) { charging.is_true_of(refusal, @cells, @limits) }
 
   now = Bus.now()
   if charging.first_objection(@cells, @limits) is some(refusal) { return :refused(refusal) }

@@ -228,3 +228,13 @@ test "a healthy scan takes 98 bytes a chip, plus 35" {
   with Bus = edit battery { _ = scanned(long) }
   expect battery.bytes_moved == 98 * chip_count + 35 and battery.draining() == [11]
 }
+
+test "an NMC battery has its own limits" {
+  var monitor = Monitor(layout, nmc, heat)
+  Bus.set_voltages([2800, 3900, 3300, 3901, 3300, 3300, 4200])
+  monitor.scan()
+  expect monitor.charging() is :allowed_until(_) and Bus.draining() == [3, 6]
+  Bus.cells[2].millivolts = each(2799.0, 4201.0)
+  monitor.scan()
+  expect monitor.charging() is :refused(:too_low(2) | :too_high(2))
+}

@@ -1,3 +1,4 @@
+import random
 import ./cells { Reading }
 
 const lifepo4: Limits = Limits { lowest: 2500, highest: 3650, drain_above: 3400 }
@@ -11,7 +12,7 @@ fn board(voltages: [Millivolts], celsius: i8 = 25) -> Board {
   Board { celsius, readings: voltages.map(it => Reading.valid(it)) }
 }
 
-fn chosen(boards: [Board], heat: Heat = three_resistors) -> List<Int> {
+fn chosen(boards: [Board], heat: Heat = three_resistors, limits: Limits = lifepo4) -> List<Int> {
   var all_cells = List<Cell>(), samples = List<Sample?>()
   for chip, each_board in boards {
     samples.push(Sample { celsius: each_board.celsius, millivolts: [0; 12] })
@@ -19,7 +20,7 @@ fn chosen(boards: [Board], heat: Heat = three_resistors) -> List<Int> {
   }
 
   var planner = Planner(all_cells.size, samples.size)
-  planner.choose(edit all_cells[..], samples, lifepo4, heat)
+  planner.choose(edit all_cells[..], samples, limits, heat)
   List.filled_by(all_cells.size, i => i).filter(i => all_cells[i].is_draining)
 }
 
@@ -67,7 +68,7 @@ test resistors_at {
 }
 
 // Follows the rules as they're worded, one choice at a time, in volts and watts.
-fn plain_choice(boards: [Board], heat: Heat) -> List<Int> {
+fn plain_choice(boards: [Board], heat: Heat, limits: Limits) -> List<Int> {
   var voltages = List<Int>(), owners = List<Int>()
   for owner, each_board in boards {
     for reading in each_board.readings {
@@ -78,16 +79,19 @@ fn plain_choice(boards: [Board], heat: Heat) -> List<Int> {
   }
 
   lowest = voltages.min() else return []
-  if lowest < 2500 or voltages.has(5000) { return [] }
-  watts = voltages.map(it => (F64(max(it, 3650)) / 1000.0).powi(2) / F64(heat.resistor_ohms))
+  if lowest < limits.lowest or voltages.has(5000) { return [] }
+  watts =
+    voltages.map(it => (F64(max(it, limits.highest)) / 1000.0).powi(2) / F64(heat.resistor_ohms))
   var picked = List<Int>()
   loop {
     candidates = List.filled_by(voltages.size, i => i).filter(i => {
       celsius = boards[owners[i]].celsius
-      share = if celsius < -40 { 0.0 } else { ((70.0 - F64(celsius)) / 20.0).clamp(0.0, 1.0) }
+      (warm, hot) = (F64(heat.warm_celsius), F64(heat.hot_celsius))
+      coolness = ((hot - F64(celsius)) / (hot - warm)).clamp(0.0, 1.0)
+      share = if celsius < -40 { 0.0 } else { coolness }
       used = picked.filter(other => owners[other] == owners[i]).sum(other => watts[other])
-      voltages[i] > 3400
-        and voltages[i] > lowest + 15
+      voltages[i] > limits.drain_above
+        and voltages[i] > lowest + limits.margin
         and picked.all(other => (other - i).abs() > 1)
         and used + watts[i] <= share * F64(heat.board_milliwatts) / 1000.0
     })
@@ -103,5 +107,26 @@ type Levels = List<Level> where 1 <= it.size <= 12
 test "the choice agrees with a plain version" (drawn: List<(i8, Levels)>, milliwatts: u16) {
   heat = Heat { resistor_ohms: 33, board_milliwatts: milliwatts % 3000 }
   boards = drawn.map(((celsius, levels)) => board(levels.map(level => 3380 + level * 8), celsius))
-  expect chosen(boards, heat) == plain_choice(boards, heat)
+  expect chosen(boards, heat) == plain_choice(boards, heat, lifepo4)
+}
+
+test "it agrees with other chemistries, resistors and temperatures too" (seed: Int) {
+  var rng = random.new(seed)
+  lowest = 1500 + rng.below(1400)
+  highest = lowest + 1000 + rng.below(500)
+  limits = Limits { lowest, highest, drain_above: highest - rng.below(300), margin: rng.below(60) }
+  warm = 30 + rng.below(30)
+  heat = Heat {
+    resistor_ohms: u16(10 + rng.below(100)),
+    board_milliwatts: u16(rng.below(3000)),
+    warm_celsius: i8(warm),
+    hot_celsius: i8(warm + 1 + rng.below(40)),
+  }
+
+  boards = List.filled_by(1 + rng.below(4), _ => {
+    voltages = List<Millivolts>.filled_by(1 + rng.below(12), _ => highest + 50 - rng.below(300))
+    board(voltages, i8(rng.below(90)))
+  })
+
+  expect chosen(boards, heat, limits) == plain_choice(boards, heat, limits)
 }

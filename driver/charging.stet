@@ -31,6 +31,7 @@ Refusal is Shown {
 // Returns what the first cell that forbids charging has wrong with it.
 pub fn first_objection(all_cells: [Cell], limits: Limits) -> Refusal? {
   claim (result is none) == all_cells.all(cell => is_within_limits(cell, limits))
+  claim if result is some(refusal) { is_true_of(refusal, all_cells, limits) }
 
   for at, cell in all_cells {
     :valid(millivolts) = cell.reading else return :no_reading(at)
@@ -43,4 +44,14 @@ pub fn first_objection(all_cells: [Cell], limits: Limits) -> Refusal? {
 
 pub spec fn is_within_limits(cell: Cell, limits: Limits) -> Bool {
   cell.reading is :valid(millivolts) and limits.lowest <= millivolts <= limits.highest
+}
+
+// A refusal that names a cell is right about it.
+pub spec fn is_true_of(refusal: Refusal, all_cells: [Cell], limits: Limits) -> Bool {
+  match refusal {
+    :no_reading(at) => all_cells.get(at)?.reading is some(:invalid(_))
+    :too_low(at) => all_cells.get(at)?.reading is some(:valid(it)) and it < limits.lowest
+    :too_high(at) => all_cells.get(at)?.reading is some(:valid(it)) and it > limits.highest
+    :unlisted_cells | :stale => true
+  }
 }

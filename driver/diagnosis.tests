@@ -26,3 +26,21 @@ test wire_advice {
   :sound, :loose  => "loose sense wire at its positive terminal"
   :loose, :broken => "loose sense wire at its negative terminal, and broken sense wire at its positive terminal"
 }
+
+fn advice(diagnosis: Diagnosis) -> Text { "{diagnosis}" }
+
+// The agent acts on these words, so a mix-up would get the wrong part replaced.
+test "each diagnosis is worded as what it is" {
+  expect advice(:good) == "good"
+  expect advice(:dead) == "dead cell: replace it"
+  expect advice(:weak).starts_with("weak cell")
+  expect advice(:flat).starts_with("run flat")
+  expect advice(:high).starts_with("ahead of the other cells")
+  expect advice(:overcharged).starts_with("overcharged")
+  expect advice(:unmeasured(:not_scanned)) == "not measured yet"
+  expect advice(:unmeasured(:no_answer)).contains("data cable")
+  expect advice(:unmeasured(:not_paused)).contains("may be on")
+  expect advice(:unmeasured(:stuck_resistor)).contains("replace the board")
+  expect advice(:unmeasured(:obscured)).contains("plug")
+  expect advice(:unmeasured(:unsteady)).starts_with("unsteady")
+}
