@@ -238,3 +238,10 @@ test "an NMC battery has its own limits" {
   monitor.scan()
   expect monitor.charging() is :refused(:too_low(2) | :too_high(2))
 }
+
+test "an unlisted cell is noticed even if it's nearly dead, and lies beyond a dead one" {
+  Bus.set_voltages([3300, 3300, 0, 501])
+  expect scanned([2, 3]).charging() == :refused(:unlisted_cells)
+}
+
+expect Timing {} == Timing { settle: 50ms, max_age: 2s }

@@ -74,3 +74,27 @@ test "a pause isn't confirmed by a chip's earlier answer" {
   Bus.chips[each(0, 1)].commands_to_miss = List.filled(misses, :read_status)
   expect link.confirm_pause() == (misses < 3)
 }
+
+test "a block from beyond a silent chip isn't taken for an extra chip" {
+  var link = Link([12])
+  Bus.chips[0].commands_to_miss = List.filled(max_attempts, :read_status)
+  expect link.pause() == :unconfirmed and not link.has_extra_chip
+}
+
+// A resistor is on for just the first request.
+type Flicker { battery: Battery = Battery([2], 3300.0) }
+
+Flicker is Bus {
+  fn transfer(edit self, request: [u8], edit reply: [u8]) {
+    @battery.cells[0].is_resistor_stuck = @battery.bytes_moved == 0
+    with Bus = edit @battery { Bus.transfer(request, edit reply) }
+  }
+
+  fn wait(edit self, time: Duration) { @battery.pass_time(time) }
+  fn now(self) -> Duration { @battery.time }
+}
+
+test "once a resistor is seen on, asking again can't confirm the pause" with Bus = Flicker {} {
+  var link = Link([2])
+  expect not link.confirm_pause()
+}

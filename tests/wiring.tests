@@ -148,3 +148,9 @@ test "one dead cell can hide a broken wire at the end of a chip" {
   battery.chips[0].wires[2] = :broken
   expect diagnose(edit battery) == [:good, :dead]
 }
+
+test "a loose wire is named between cells that are near the chips' full scale" {
+  var battery = Battery([2], 4800.0)
+  battery.chips[0].wires[1] = :loose(1200.0)
+  expect verdicts(diagnose(edit battery)) == [:sound, :loose, :sound]
+}
