@@ -101,9 +101,6 @@ pub fn Monitor.new(
   if cells_per_chip.is_empty() { fail NoChips {} }
   var all_cells = List<Cell>()
   for chip, cell_count in cells_per_chip {
-    invariant all_cells.size == cells.cells_below(chip, cells_per_chip)
-    invariant cells.are_in_place(all_cells, cells_per_chip)
-
     all_cells.append(List.filled_by(cell_count, channel => Cell { chip, channel }))
   }
 

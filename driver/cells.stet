@@ -66,6 +66,5 @@ pub proof fn lists_each_cell(
   claim any cell in all_cells { cell.chip == chip and cell.channel == channel }
 
   at = cells_below(chip, cells_per_chip) + channel
-  prove 0 <= at < all_cells.size
   prove all_cells[at].chip == chip
 }

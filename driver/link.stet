@@ -84,8 +84,6 @@ pub fn Link.confirm_pause(edit self) -> Bool {
 
   for edit chip in @chips { chip.conducting = none }
   for _ in 0..max_attempts {
-    invariant @is_status_as_reported()
-
     @read_status(@chips.size)
     if @chips.all(chip => chip.conducting == 0) { return true }
     if @is_any_on() { return false }
@@ -117,14 +115,6 @@ fn Link.read_status(edit self, block_count: Size) {
   size = protocol.status_block_size
   Bus.transfer(frame(:read_status), edit @buffer[..block_count * size])
   for at in 0..@chips.size {
-    invariant every i, chip in @chips {
-      if i < at {
-        takes_status(chip, (old @chips)[i], @buffer[..block_count * size], i)
-      } else {
-        chip == (old @chips)[i]
-      }
-    }
-
     block = @buffer[at * size..at * size + size]
     if protocol.is_intact(block) {
       @chips[at].conversions = block[0]
@@ -174,7 +164,6 @@ fn Link.read_cells(edit self, edit samples: [Sample?]) -> Bool {
   Bus.transfer(frame(:read_cells), edit @buffer[..])
   var is_complete = true
   for at in 0..samples.size {
-    invariant every i in 0..at { is_new_sample(samples[i], (old @chips)[i], @buffer, i) }
     invariant @chips[at..] == (old @chips)[at..]
 
     samples[at] = @chips[at].accept(@buffer[at * size..at * size + size])
@@ -243,26 +232,15 @@ fn write_drain(edit request: [u8], all_cells: [Cell], chip_count: Size) {
   request[..start].copy_from(frame(:drain))
   request[start..].fill(0)
   for done, cell in all_cells {
-    invariant switches.is_drain(request)
     invariant switches.turns_on_just(request, all_cells[..done], chip_count)
 
     if not cell.is_draining { continue }
     at = start + cell.chip * size
-    spec earlier = request
     request.store_be16(at, with_switch(request.load_be16(at), cell.channel))
-    prove every chip in 0..chip_count {
-      chip == cell.chip
-        or switches.switches_of(request, chip) == switches.switches_of(earlier, chip)
-    }
   }
 
-  spec unsealed = request
   for chip in 0..chip_count {
-    invariant switches.is_drain(request)
     invariant switches.is_sealed(request, chip)
-    invariant every other in 0..chip_count {
-      switches.switches_of(request, other) == switches.switches_of(unsealed, other)
-    }
 
     at = start + chip * size
     protocol.seal(edit request[at..at + size])

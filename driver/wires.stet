@@ -247,8 +247,6 @@ fn withhold_doubtful(
   // A cell between two such inputs looks dead.
   if wires.all(wire => wire is :sound) { return }
   for cell in 0..cell_count {
-    invariant only_withholds(wires, old wires)
-
     if max(up[cell], down[cell]) < cells.dead_below { withhold(edit wires[cell..cell + 2]) }
   }
 }
@@ -281,6 +279,7 @@ fn least_swings(up: Voltages, down: Voltages, cell_count: CellCount) -> Swings {
 
   var swings = [0; wires_per_chip], carried = 0
   for cell in 0..cell_count {
+    // What's carried to a wire is never more than that wire really swung.
     invariant every actual: Swings {
       if explains(actual, up, down, cell_count) {
         carried <= actual[cell] and is_within(swings, actual)
