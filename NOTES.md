@@ -8,6 +8,8 @@
   chip's resistors, and says little about the cells.
 - **Which chip?** SPEC.md says only that the chips are simulated. The protocol is this package's
   own, in the style of daisy-chained monitors, and matches no real part's registers.
+- **How much do the cells ripple under a real inverter?** The wire test allows 25 mV between
+  conversions. Much more would often stop charging, and could get sound wires blamed.
 
 ## Rules that must always hold
 1. The lowest cell is never drained.
@@ -27,6 +29,8 @@
 - A board that reads under -40 °C has a broken thermometer. It drains nothing, and charging goes on.
 - Each pause and each conversion is tried three times. A chip that still hasn't answered has no
   readings in that scan, and its earlier ones are dropped.
+- If a chip doesn't confirm in three tries that its resistors are still off after the measuring, the
+  scan drops every reading.
 - If a chip doesn't answer, the others are read only once 2 seconds have passed since the last
   draining began, or since the Monitor was made.
 - A stuck resistor stops all measuring, and so all charging, until it's mended. If its chip is silent,

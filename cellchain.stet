@@ -157,8 +157,8 @@ pub fn Monitor.scan(edit self) uses protocol.Bus {
   claim every cell in @cells { is_well_founded(cell, @samples, @tester) }
   claim Link.convert never called or @tester.has_tested(@samples, @link.cells_per_chip)
 
-  // Readings can only allow charging or draining if every chip has said, both before and after they
-  // were taken, that its resistors are off.
+  // Readings can only allow charging or draining if every chip has since said that its resistors
+  // are still off.
   claim @cells.any(cell => cell.reading is :invalid(_)) or last Link.confirm_pause returned true
   claim before Link.drain { last Link.confirm_pause returned true }
   claim before Link.convert { Link.confirm_pause never called }
