@@ -244,4 +244,22 @@ test "an unlisted cell is noticed even if it's nearly dead, and lies beyond a de
   expect scanned([2, 3]).charging() == :refused(:unlisted_cells)
 }
 
+test "an unlisted cell whose wire is broken still stops charging" {
+  Bus.cells[6].millivolts = 4000.0
+  Bus.chips[1].wires[3] = :broken
+  var monitor = scanned([4, 2])
+
+  // The test currents have left the input where the cell reads nothing.
+  monitor.scan()
+  expect monitor.charging() == :refused(:unlisted_cells)
+  expect scanned([4, 2]).charging() == :refused(:unlisted_cells)
+}
+
+test "an unlisted cell that has been seen isn't forgotten when it dies" {
+  var monitor = scanned([4, 2])
+  Bus.cells[6].millivolts = 0.0
+  monitor.scan()
+  expect monitor.charging() == :refused(:unlisted_cells)
+}
+
 expect Timing {} == Timing { settle: 50ms, max_age: 2s }
