@@ -74,6 +74,8 @@ pub unique type Monitor {
     @link.cells_per_chip == old @link.cells_per_chip
       and (@limits, @heat, @timing) == (old @limits, old @heat, old @timing)
   }
+  // An unlisted cell is never forgotten.
+  claim every method { @has_unlisted_cells or not old @has_unlisted_cells }
 
 // `cells_per_chip` starts at the battery's negative end. Each chip's cells are on its lowest
 // channels.

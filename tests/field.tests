@@ -103,6 +103,30 @@ test "no run of faults does harm, and the driver recovers" (
   run_faults(small_site, steps, seed)
 }
 
+test "a living cell that wasn't listed is never charged, whatever its chip's wires do" (
+  site: Site,
+  seed: Int,
+) {
+  var battery = site.unbalanced_battery(seed), rng = random.new(seed), listed = site
+  chip = site.layout.find_where(cell_count => cell_count > 1) else return
+  listed.layout[chip] = 1 + rng.below(site.layout[chip] - 1)
+  for _ in 0..10 {
+    for at, edit wire in battery.chips[chip].wires {
+      // Most of the listed cells' wires are left sound, so that they seldom stop the charger.
+      is_sound = rng.chance(if at <= listed.layout[chip] { 0.9 } else { 0.3 })
+      wire = if is_sound { :sound } else if rng.chance(0.7) { :broken } else { :loose(50_000.0) }
+    }
+
+    with Bus = edit battery {
+      for _ in 0..2 {
+        var monitor = listed.new_monitor()
+        monitor.scan()
+        expect monitor.charging() is :refused(_) and monitor.cells.all(it => not it.is_draining)
+      }
+    }
+  }
+}
+
 test "a noisy bus does no harm, and seldom stops the charger" {
   var battery = small_site.unbalanced_battery(1), allowed = 0
   battery.noise = 0.01
