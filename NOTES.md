@@ -41,4 +41,5 @@
   readings under the test currents. So a load that switches just then stops charging for one scan.
 - A cell that looks dead on a chip with a bad wire is `obscured`, as are its neighbors on that chip,
   until the wire is mended.
-- Once a chip has answered from beyond the listed ones, charging is refused until a new Monitor is made.
+- Once a chip has answered from beyond the listed ones, or an unused channel has read over 500 mV,
+  charging is refused until a new Monitor is made.

@@ -48,8 +48,8 @@ pub unique type Monitor {
   // When the latest measurement began. No valid reading is older than this.
   pub readonly measured_at: Duration = 0s,
 
-  // True if the chain has more chips than were listed, or a voltage on a channel that should be
-  // unused.
+  // Set once the chain has shown more chips than were listed, or a voltage on a channel that should
+  // be unused. It stays set, since a cell that has died looks just like no cell.
   pub readonly has_unlisted_cells: Bool = false,
   pub readonly limits: Limits,
   pub readonly heat: Heat,
@@ -288,8 +288,8 @@ fn Monitor.measure(edit self) {
 
   @measured_at = Bus.now()
   @link.convert(:measure, edit @samples[..])
-  @has_unlisted_cells = @link.has_extra_chip or @has_voltage_on_unused_channel()
   @tester.run(edit @link, @samples)
+  if @sees_unlisted_cells() { @has_unlisted_cells = true }
   for at, edit cell in @cells {
     invariant every done in @cells[..at] { is_well_founded(done, @samples, @tester) }
 
@@ -309,9 +309,19 @@ fn Monitor.measure(edit self) {
   }
 }
 
-fn Monitor.has_voltage_on_unused_channel(self) -> Bool {
+// A cell with a broken wire can read nothing in a plain conversion. It shows once the inputs are
+// pulled up, since the chip's supply comes from the top of all its cells.
+fn Monitor.sees_unlisted_cells(self) -> Bool {
+  @link.has_extra_chip
+    or @has_voltage_on_unused_channel(@samples)
+    or @has_voltage_on_unused_channel(@tester.pulled_up)
+}
+
+fn Monitor.has_voltage_on_unused_channel(self, samples: [Sample?]) -> Bool {
+  require samples.size == @link.chips.size
+
   for at, cell_count in @link.cells_per_chip {
-    sample = @samples[at] else continue
+    sample = samples[at] else continue
     if sample.millivolts[cell_count..].any(it => it > most_on_unused_channel) { return true }
   }
 

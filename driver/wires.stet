@@ -30,7 +30,7 @@ type Voltages = [Millivolts; channels_per_chip]
 
 // Each list has an item for each chip.
 pub type WireTester {
-  pulled_up: List<Sample?>,
+  pub readonly pulled_up: List<Sample?>,
   pulled_down: List<Sample?>,
   first: List<Wires?>,
   second: List<Wires?>,
