@@ -223,6 +223,19 @@ test "a wire that's open just while it's measured doesn't hide an overcharged ce
     == List.filled(4, cellchain.Diagnosis.unmeasured(:unsteady)) + [:good, :good, :good, :good]
 }
 
+test "nor does one that comes back with a kilohm in it, which is too little to blame" {
+  var trial = Trial(small_site)
+  _ = trial.scan([(0, :set_cell(0, 3740)), (0, :loosen_wire(0, 1, 1000))])
+  expect not trial.scan([(0, :break_wire(0, 1)), (3, :loosen_wire(0, 1, 1000))])
+}
+
+test "nor does such a wire get the lowest cell drained" {
+  var trial = Trial(small_site)
+  _ = trial.scan([(0, :set_cell(2, 3500)), (0, :loosen_wire(0, 1, 1000))])
+  _ = trial.scan([(0, :break_wire(0, 1)), (3, :loosen_wire(0, 1, 1000))])
+  expect not trial.rig.battery.draining().has(1)
+}
+
 test "a resistor that sticks after the pause doesn't get its neighbor, the lowest cell, drained" {
   var trial = Trial(small_site)
   trial.rig.battery.cells[2].millivolts = 3500.0
