@@ -368,5 +368,7 @@ spec fn passes_only_steady(
 
 // These are README.md's numbers, so that the claims don't loosen along with the constants.
 spec fn held_steady(plain: Int, up: Int, down: Int) -> Bool {
-  -225 < up - down < 225 and min(up, down) - 25 <= plain <= max(up, down) + 300
+  -225 < up - down < 225
+    and plain <= max(up, down) + 300
+    and (plain >= (up + down) / 2 - 25 or up == 0 or down == 0)
 }

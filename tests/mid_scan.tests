@@ -214,6 +214,24 @@ test "a wire that makes and breaks, at any two moments, never misleads the drive
   }
 }
 
+// The limits are README.md's. Only the wire at the end of a chip can widen them.
+test "whatever resistance a flickering wire has, it moves no reading by over 25 mV" (seed: Int) {
+  var rng = random.new(seed)
+  for _ in 0..20 {
+    top = 1 + rng.below(12)
+    wire = rng.below(top + 1)
+    (before, after) = (u16(rng.below(3000)), u16(rng.below(2400)))
+    var trial = Trial(Site { ..small_site, layout: [top] })
+    _ = trial.scan([(0, :loosen_wire(0, wire, before))])
+    _ = trial.scan([(rng.below(3), :break_wire(0, wire)), (3, :loosen_wire(0, wire, after))])
+    limit = 25 + (if wire == top { after / 20 } else { 0 })
+    for at, cell in trial.monitor.cells {
+      :valid(millivolts) = cell.reading else continue
+      expect (F64(millivolts) - trial.rig.battery.cells[at].millivolts).abs() < F64(limit) + 1.5
+    }
+  }
+}
+
 test "a wire that's open just while it's measured doesn't hide an overcharged cell" {
   var trial = Trial(small_site)
   _ = trial.scan([(0, :set_cell(0, 3700)), (0, :loosen_wire(0, 1, 1500))])
