@@ -37,8 +37,9 @@
   or it sticks during a scan that finds another fault, it goes unseen. Nothing is charged or drained
   then, but its cell and its neighbors may be diagnosed from a disturbed reading.
 - A wire is blamed only if it fails two tests in a row. After just one, its cells are `unsteady`.
-- A chip's cells are also `unsteady` if one reads over 25 mV below, or 300 mV above, both of its
-  readings under the test currents. So a load that switches just then stops charging for one scan.
+- A chip's cells are also `unsteady` if one reads over 25 mV below the middle of its two readings
+  under the test currents, or over 300 mV above both. So a load that switches just then stops
+  charging for one scan.
 - A cell that looks dead on a chip with a bad wire is `obscured`, as are its neighbors on that chip,
   until the wire is mended.
 - Once a chip has answered from beyond the listed ones, or an unused channel has read over 500 mV,

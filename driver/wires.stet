@@ -183,9 +183,12 @@ fn WireTester.grade_and_compare(
   wires
 }
 
-// The test currents can push a cell's two inputs together both times, but never apart both times.
+// What one current adds to a cell's reading, the other takes away, and an input that can't move
+// both ways only takes away. So the cell has at least the middle of the two, unless one was cut off
+// at 0.
 fn agrees(plain: Millivolts, up: Millivolts, down: Millivolts) -> Bool {
-  min(up, down) - ripple <= plain <= max(up, down) + most_squeeze
+  least = if min(up, down) == 0 { 0 } else { (up + down) / 2 }
+  least - ripple <= plain <= max(up, down) + most_squeeze
 }
 
 fn grade(plain: Voltages, up: Voltages, down: Voltages, cell_count: CellCount) -> Wires {

@@ -153,9 +153,10 @@ test "they're still noticed once the test currents have left the inputs adrift" 
 }
 
 test agrees {
-  3275, 3300, 3400 => true
-  3274, 3300, 3400 => false
-  3274, 3400, 3300 => false
+  3325, 3300, 3400 => true
+  3324, 3300, 3400 => false
+  3324, 3400, 3300 => false
+  0, 0, 100        => true
   3700, 3400, 3300 => true
   3701, 3400, 3300 => false
 }
