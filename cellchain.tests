@@ -71,6 +71,16 @@ test "a stuck resistor is named, and no earlier reading outlives it" {
     == invalid(5, :not_paused) + invalid(1, :stuck_resistor) + invalid(1, :not_paused)
 }
 
+test "a resistor that's stuck beyond a cut doesn't make the cell before it look overcharged" {
+  Bus.set_voltages([3620, 3620, 3620, 3620, 3620, 3620, 3620])
+  Bus.cells[4].is_resistor_stuck = true
+  Bus.cut_after = 1
+  var monitor = new_monitor()
+  Bus.wait(protocol.drain_timeout)
+  monitor.scan()
+  expect monitor.diagnose()[..4] == [:good, :good, :good, :unmeasured(:not_paused)]
+}
+
 test "a wire that has just broken spoils the cells on both sides, and no others" {
   var monitor = scanned()
   Bus.chips[1].wires[1] = :broken

@@ -269,3 +269,10 @@ test "a resistor that sticks after the pause doesn't get its neighbor, the lowes
 
   expect trial.monitor.diagnose()[1..3] == [:unmeasured(:not_paused), :unmeasured(:stuck_resistor)]
 }
+
+test "a resistor that sticks doesn't get its cell blamed, even if a wire is broken elsewhere" {
+  var trial = Trial(small_site)
+  trial.rig.battery.pass_time(protocol.drain_timeout)
+  _ = trial.scan([(0, :break_wire(1, 2)), (2, :stick_resistor(1))])
+  expect trial.monitor.diagnose()[1] == :unmeasured(:stuck_resistor)
+}
