@@ -159,8 +159,12 @@ pub fn Monitor.scan(edit self) uses protocol.Bus {
   claim every cell in @cells { is_well_founded(cell, @samples, @tester) }
   claim Link.convert never called or @tester.has_tested(@samples, @link.cells_per_chip)
 
-  // Readings can only allow charging or draining if every chip has since said that its resistors
-  // are still off.
+  // A reading is only valid if the resistors of its cell and both neighbors have since been said to
+  // be still off.
+  claim Link.confirm_pause called or @cells.all(cell => cell.reading is :invalid(_))
+  claim every at in 0..@cells.size { is_undisturbed(at, @cells, @link.chips) }
+
+  // Readings can only allow charging or draining if every chip has said so.
   claim @cells.any(cell => cell.reading is :invalid(_)) or last Link.confirm_pause returned true
   claim before Link.drain { last Link.confirm_pause returned true }
   claim before Link.convert { Link.confirm_pause never called }
@@ -340,5 +344,13 @@ spec fn is_well_founded(cell: Cell, samples: [Sample?], tester: WireTester) -> B
       and millivolts == sample.millivolts[cell.channel]
       and tester.has_passed(cell.chip, cell.channel)
       and tester.has_passed(cell.chip, cell.channel + 1)
+  }
+}
+
+spec fn is_undisturbed(at: Int, all_cells: [Cell], chips: [link.Chip]) -> Bool {
+  if all_cells.get(at)?.reading is some(:valid(_)) {
+    every near in at - 1..=at + 1 {
+      if all_cells.get(near) is some(cell) { chips.get(cell.chip)?.conducting == 0 }
+    }
   }
 }

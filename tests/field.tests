@@ -36,7 +36,6 @@ fn expect_no_harm(site: Site, battery: Battery, monitor: Monitor, may_charge: Bo
     }
 
     if cell.reading is :valid(millivolts) {
-      // A silent chip can't report a stuck resistor, which lifts the next chip's nearest cell.
       expect_true_reading(battery, cell, millivolts, sites.expected_reading(battery, i))
     }
 

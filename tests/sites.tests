@@ -63,11 +63,9 @@ pub fn is_stuck(battery: Battery, at: Int) -> Bool {
   battery.cells.get(at)?.is_resistor_stuck else false
 }
 
-// What a cell reads through sound wires. A stuck resistor lowers it, or lifts it if it's next door.
+// A cell's true voltage, as far as a chip's scale goes.
 pub fn expected_reading(battery: Battery, at: Size) -> F64 {
-  neighbors = Int(is_stuck(battery, at - 1)) + Int(is_stuck(battery, at + 1))
-  error = 40 * neighbors - 80 * Int(is_stuck(battery, at))
-  (battery.cells[at].millivolts + F64(error)).clamp(0.0, 5000.0)
+  battery.cells[at].millivolts.clamp(0.0, 5000.0)
 }
 
 fn Battery.cell(self, place: Place) -> edit simulator.Cell { @cells[place % @cells.size] }
