@@ -30,12 +30,11 @@
 - Each pause and each conversion is tried three times. A chip that still hasn't answered has no
   readings in that scan, and its earlier ones are dropped.
 - If a chip doesn't confirm in three tries that its resistors are still off after the measuring, the
-  scan drops every reading.
+  scan drops its readings, and that of the nearest cell on each side. So the last cell before a cut
+  cable isn't judged until the cable is mended.
 - If a chip doesn't answer, the others are read only once 2 seconds have passed since the last
   draining began, or since the Monitor was made.
-- A stuck resistor stops all measuring, and so all charging, until it's mended. If its chip is silent,
-  or it sticks during a scan that finds another fault, it goes unseen. Nothing is charged or drained
-  then, but its cell and its neighbors may be diagnosed from a disturbed reading.
+- A stuck resistor stops all measuring, and so all charging, until it's mended.
 - A wire is blamed only if it fails two tests in a row. After just one, its cells are `unsteady`.
 - A chip's cells are also `unsteady` if one reads over 25 mV below the middle of its two readings
   under the test currents, or over 300 mV above both. So a load that switches just then stops

@@ -191,8 +191,8 @@ pub fn Monitor.scan(edit self) uses protocol.Bus {
   claim Link.drain called or @cells.all(cell => not cell.is_draining)
 
   // However long the chain is, and whatever goes wrong, that's at most a pause and five conversions
-  // of six transfers each, and one write. Confirming the pause only follows three conversions.
-  claim Bus.transfer.calls.size <= 37
+  // of six transfers each, three tries at confirming the pause, and one write.
+  claim Bus.transfer.calls.size <= 40
 
   for edit cell in @cells { cell.is_draining = false }
   has_timed_out = Bus.now() >= @quiet_at
@@ -204,15 +204,14 @@ pub fn Monitor.scan(edit self) uses protocol.Bus {
 
   Bus.wait(@timing.settle)
   @measure()
-  if @cells.any(cell => cell.reading is :invalid(_)) { return }
 
-  // These readings could allow charging and draining, so make sure that no resistor stuck
-  // meanwhile.
+  // Make sure that no resistor stuck meanwhile.
   if not @link.confirm_pause() {
-    @record_failed_pause(should_be_off: true)
+    if @link.is_any_on() { @record_failed_pause(should_be_off: true) } else { @drop_unconfirmed() }
     return
   }
 
+  if @cells.any(cell => cell.reading is :invalid(_)) { return }
   if @has_unlisted_cells or not @is_fresh(Bus.now()) { return }
   @planner.choose(edit @cells[..], @samples, @limits, @heat)
   if @cells.any(cell => cell.is_draining) {
@@ -277,12 +276,38 @@ fn Monitor.record_failed_pause(edit self, should_be_off: Bool) {
   }
 }
 
+// A silent chip can't report a stuck resistor, which would disturb the next chip's nearest cell
+// too.
+fn Monitor.drop_unconfirmed(edit self) {
+  claim every at in 0..@cells.size { is_undisturbed(at, @cells, @link.chips) }
+  claim @link.chips.all(chip => chip.conducting == 0)
+    or @cells.any(cell => cell.reading is :invalid(_))
+
+  for at in 0..@cells.size {
+    if @cells[at].reading is :invalid(_) { continue }
+    if @may_be_on(at) {
+      @cells[at].reading = :invalid(:no_answer)
+    } else if @may_be_on(at - 1) or @may_be_on(at + 1) {
+      @cells[at].reading = :invalid(:not_paused)
+    }
+  }
+
+  prove every chip in 0..@link.chips.size {
+    @link.chips[chip].conducting == 0 or @cells.any(cell => cell.reading is :invalid(_))
+  } by {
+    cells.lists_each_cell(@cells, @link.cells_per_chip, chip, 0)
+  }
+}
+
+fn Monitor.may_be_on(self, at: Int) -> Bool {
+  @cells.get(at) is some(cell) and @link.chips[cell.chip].conducting != 0
+}
+
 // A broken wire can hold a believable voltage for a long time, so no reading counts until its wires
 // have passed a test. That comes second, so that it catches a wire that broke just before the
 // reading.
 fn Monitor.measure(edit self) {
   claim Bus.transfer.calls.size <= 30
-  claim Bus.transfer.calls.size <= 18 or @cells.any(cell => cell.reading is :invalid(_))
   claim switches.sent_no_drain()
   claim last Bus.now returned now and @measured_at == now
   claim before Bus.now { Link.convert never called }
@@ -302,14 +327,6 @@ fn Monitor.measure(edit self) {
       (none, none) => :invalid(:no_answer)
       (some(sample), none) => :valid(sample.millivolts[cell.channel])
     }
-  }
-
-  prove every chip, cell_count in @link.cells_per_chip {
-    every wire in 0..=cell_count {
-      @tester.has_passed(chip, wire) or @cells.any(cell => cell.reading is :invalid(_))
-    }
-  } by {
-    cells.lists_each_cell(@cells, @link.cells_per_chip, chip, max(wire - 1, 0))
   }
 }
 

@@ -59,7 +59,8 @@ test "cells before a cut are read once those beyond it must have stopped drainin
   expect monitor.readings() == invalid(4, :not_paused) + invalid(3, :no_answer)
   Bus.wait(protocol.drain_timeout)
   monitor.scan()
-  expect monitor.readings() == valid(4) + invalid(3, :no_answer) and Bus.spoiled_conversions == 0
+  expect monitor.readings() == valid(3) + invalid(1, :not_paused) + invalid(3, :no_answer)
+  expect Bus.spoiled_conversions == 0
 }
 
 test "a stuck resistor is named, and no earlier reading outlives it" {
@@ -209,7 +210,7 @@ test "a cut during draining delays the readings until the chips beyond it have t
     expect monitor.charging() is :refused(_)
   }
 
-  expect monitor.cells[3].reading == :valid(3450) and Bus.spoiled_conversions == 0
+  expect monitor.cells[2].reading == :valid(3450) and Bus.spoiled_conversions == 0
 }
 
 test "nothing is drained with a bad wire, unlisted cells or old readings" {

@@ -17,7 +17,7 @@ pub fn Wire.is_bad(self) -> Bool { self is :loose | :broken }
 pub type Fault =
   | not_scanned
   | no_answer  // Its chip sent nothing that could be used.
-  | not_paused  // A resistor somewhere in the chain may have been on, so nothing was measured.
+  | not_paused  // A resistor that could disturb its reading may have been on.
   | stuck_resistor  // Its own resistor won't turn off.
   | bad_wire(Wire, Wire)  // These are the wires to its negative and positive terminals.
   | obscured  // Bad wires on its chip may be hiding a fault in its own.

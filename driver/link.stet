@@ -92,7 +92,7 @@ pub fn Link.confirm_pause(edit self) -> Bool {
   false
 }
 
-fn Link.is_any_on(self) -> Bool {
+pub fn Link.is_any_on(self) -> Bool {
   @chips.any(chip => chip.conducting is some(bits) and bits != 0)
 }
 

@@ -57,12 +57,10 @@ pub fn WireTester.run(edit self, edit link: Link, measured: [Sample?]) {
   require link.chips.size == @chip_count, measured.size == @chip_count
   claim switches.sent_no_drain()
   claim Bus.transfer.calls.size <= 24
-  claim Bus.transfer.calls.size <= 12 or not @has_passed_all(link.cells_per_chip)
   claim @has_tested(measured, link.cells_per_chip)
 
   @pull_both_ways(edit link)
   for at in 0..@chip_count {
-    invariant every chip in 0..at { passes_unused(@first[chip], link.cells_per_chip[chip]) }
     invariant every chip in 0..at {
       passes_only_steady(
         @first[chip],
@@ -111,12 +109,6 @@ pub spec fn WireTester.has_passed(self, chip: Int, wire: Int) -> Bool {
     and second[wire] is :sound
 }
 
-pub spec fn WireTester.has_passed_all(self, cells_per_chip: [CellCount]) -> Bool {
-  every chip, cell_count in cells_per_chip {
-    every wire in 0..=cell_count { @has_passed(chip, wire) }
-  }
-}
-
 // Both test currents were applied during this call, and what they showed bears out each pass.
 pub spec fn WireTester.has_tested(self, measured: [Sample?], cells_per_chip: [CellCount]) -> Bool {
   any Link.convert(_, one, up) returned _ {
@@ -158,7 +150,6 @@ fn WireTester.grade_and_compare(
   cell_count: CellCount,
 ) -> Wires? {
   require chip < @chip_count
-  claim passes_unused(result, cell_count)
   claim passes_only_steady(result, measured, @pulled_up[chip], @pulled_down[chip], cell_count)
 
   var wires = try @grade_chip(chip, measured, cell_count)
@@ -327,12 +318,6 @@ spec fn is_within(swings: Swings, limits: Swings) -> Bool {
 spec fn only_withholds(wires: Wires, earlier: Wires) -> Bool {
   every at, wire in earlier {
     wires[at] == wire or (wire is :sound and wires[at] is :unknown)
-  }
-}
-
-spec fn passes_unused(found: Wires?, cell_count: CellCount) -> Bool {
-  if found is some(wires) {
-    every at in cell_count + 1..wires_per_chip { wires[at] is :sound }
   }
 }
 

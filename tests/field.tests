@@ -63,10 +63,12 @@ fn scan_and_judge(site: Site, edit battery: Battery, edit monitor: Monitor) -> B
   }
 
   // Only a stuck resistor on a silent chip can spoil a conversion, and then nothing is decided.
+  // It's named if the chip answers after the measuring.
   if battery.spoiled_conversions > spoiled_before {
     stuck = battery.draining()
     expect not stuck.is_empty()
-    expect stuck.all(i => is_stuck(battery, i) and monitor.cells[i].reading == :invalid(:no_answer))
+    expect stuck.all(i => is_stuck(battery, i))
+    expect stuck.all(i => monitor.cells[i].reading is :invalid(:no_answer | :stuck_resistor))
     expect not may_charge and monitor.cells.all(cell => not cell.is_draining)
   }
 

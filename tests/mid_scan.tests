@@ -276,3 +276,16 @@ test "a resistor that sticks doesn't get its cell blamed, even if a wire is brok
   _ = trial.scan([(0, :break_wire(1, 2)), (2, :stick_resistor(1))])
   expect trial.monitor.diagnose()[1] == :unmeasured(:stuck_resistor)
 }
+
+test "a chip that falls silent after the measuring loses its readings, and the one on each side" {
+  var trial = Trial(small_site)
+  expect not trial.scan([(8, :miss(1, :read_status, 3))])
+  expect trial.monitor.diagnose()[2..] == [
+    :good,
+    :unmeasured(:not_paused),
+    :unmeasured(:no_answer),
+    :unmeasured(:no_answer),
+    :unmeasured(:no_answer),
+    :unmeasured(:not_paused),
+  ]
+}
