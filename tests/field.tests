@@ -201,3 +201,16 @@ test "ruined cells are found even if none of their chip's wires is sound" {
     expect monitor.diagnose()[4..6] == [:dead, :weak] and monitor.charging() is :refused(_)
   }
 }
+
+test "a cell that's run down until it reverses is found dead, and no wire is blamed" {
+  var battery = Battery([4], 3300.0)
+  battery.cells[1].amp_hours = 5.0
+  battery.charging_amps = -10.0
+  battery.pass_time(2h)
+  expect battery.cells[1].millivolts == -700.0
+  with Bus = edit battery {
+    var monitor = Site { ..small_site, layout: [4] }.new_monitor()
+    monitor.scan()
+    expect monitor.diagnose() == [:good, :dead, :good, :good]
+  }
+}
