@@ -92,6 +92,19 @@ test "a loose wire only shows while a test current flows" with Bus = Battery([3]
   expect convert(measure) == [3300, 3300, 3300]
 }
 
+type AnyMillivolts = Int where -3000 <= it <= 6000
+
+test "no test current moves a sound wire, whatever its cells hold" (held: [AnyMillivolts; 3]) {
+  // The last cell keeps the chip powered.
+  var battery = Battery([4], 10_000.0)
+  for at, millivolts in held { battery.cells[at].millivolts = F64(millivolts) }
+  with Bus = edit battery {
+    for command in [measure, pull_up, pull_down] {
+      expect convert(command) == held.map(it => Int(it).clamp(0, protocol.full_scale))
+    }
+  }
+}
+
 test "a chip whose cells are all dead cuts the chain" with Bus = Battery([1, 2], 3300.0) {
   Bus.cells[0].millivolts = 0.0
   expect exchange(read_status, 10) == "ff".repeat(10)
