@@ -220,11 +220,11 @@ fn Chip.drive_inputs(edit self, terminals: [F64], command: Command) -> List<F64>
   top = @cell_count
   if command is :pull_up {
     for at in reverse 0..top {
-      inputs[at] = min(inputs[at] + @wires[at].drop(), inputs[at + 1])
+      inputs[at] += @wires[at].travel(room: inputs[at + 1] - inputs[at])
     }
   } else if command is :pull_down {
     for at in 1..=top {
-      inputs[at] = max(inputs[at] - @wires[at].drop(), inputs[at - 1])
+      inputs[at] -= @wires[at].travel(room: inputs[at] - inputs[at - 1])
     }
   } else {
     for at in 0..=top {
@@ -246,12 +246,13 @@ fn Chip.drive_inputs(edit self, terminals: [F64], command: Command) -> List<F64>
   inputs
 }
 
-// The millivolts that it takes to push the test current through a wire.
-fn Wire.drop(self) -> F64 {
+// How far the test current moves a wire's input toward the next one. The room is negative across a
+// reversed cell, but only an input with no wire to hold it is dragged backward.
+fn Wire.travel(self, room: F64) -> F64 {
   match self {
     :sound => 0.0
-    :loose(ohms) => ohms * test_milliamps
-    :broken => F64.infinity()
+    :loose(ohms) => min(ohms * test_milliamps, max(room, 0.0))
+    :broken => room
   }
 }
 
