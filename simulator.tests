@@ -56,6 +56,13 @@ test "a resistor drains and heats until the timeout" with Bus = Battery([2], 330
   expect Bus.chips[0].celsius > 25.1
 }
 
+test "a stuck resistor can empty its cell, but not reverse it" {
+  var battery = Battery([2], 3300.0)
+  battery.cells[0].is_resistor_stuck = true
+  battery.pass_time(24h * 100)
+  expect battery.cells[0].millivolts.round() == 771.0
+}
+
 test "voltages are wrong during draining, and just after" with Bus = Battery([3], 3300.0) {
   _ = exchange("{drain}{first_channel}")
   if each(false, true) { _ = exchange(pause) }
