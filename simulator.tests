@@ -63,6 +63,17 @@ test "a stuck resistor can empty its cell, but not reverse it" {
   expect battery.cells[0].millivolts.round() == 771.0
 }
 
+test "a wait does the same to a cell however it's split" (first: u8, second: u8, milliamps: i8) {
+  var whole = Battery([1], 3300.0)
+  whole.cells[0].is_resistor_stuck = true
+  whole.charging_amps = F64(milliamps) / 1000.0
+  var split = copy whole
+  whole.pass_time(24h * first + 24h * second)
+  split.pass_time(24h * first)
+  split.pass_time(24h * second)
+  expect (whole.cells[0].millivolts - split.cells[0].millivolts).abs() < 0.001
+}
+
 test "voltages are wrong during draining, and just after" with Bus = Battery([3], 3300.0) {
   _ = exchange("{drain}{first_channel}")
   if each(false, true) { _ = exchange(pause) }
