@@ -308,16 +308,19 @@ fn Battery.run_chip(edit self, at: Size, until: Duration) {
   var watts = 0.0
   for channel in 0..@chips[at].cell_count {
     place = @chips[at].first_cell + channel
-    var amps = @charging_amps
-    if @is_conducting(@chips[at], channel) {
-      volts = @cells[place].millivolts / 1000.0
-      amps -= volts / resistor_ohms
-      watts += volts * volts / resistor_ohms
-      @recovered_at[place] = until + recovery_time
-    }
-
+    is_draining = @is_conducting(@chips[at], channel)
     edit cell = @cells[place]
-    cell.millivolts += millivolts_when_filled * amps * seconds / 3600.0 / cell.amp_hours
+    millivolts_per_amp = millivolts_when_filled * seconds / 3600.0 / cell.amp_hours
+    if is_draining {
+      // The voltage decays toward the one at which the resistor takes all of the charging current.
+      level = 1000.0 * @charging_amps * resistor_ohms
+      decay = (-millivolts_per_amp / 1000.0 / resistor_ohms).exp()
+      cell.millivolts = level + (cell.millivolts - level) * decay
+      watts += (cell.millivolts / 1000.0).powi(2) / resistor_ohms
+      @recovered_at[place] = until + recovery_time
+    } else {
+      cell.millivolts += @charging_amps * millivolts_per_amp
+    }
   }
 
   edit chip = @chips[at]

@@ -51,8 +51,8 @@ test "a resistor drains and heats until the timeout" with Bus = Battery([2], 330
   Bus.wait(10s)
   expect Bus.draining() == []
 
-  // That's 100 mA for 2 s, out of 1 mAh.
-  expect Bus.cells[0].millivolts.round() == 3244.0 and Bus.cells[1].millivolts == 3300.0
+  // That's 2 s out of 1 mAh, at a current that falls from 100 mA to 98.
+  expect Bus.cells[0].millivolts.round() == 3245.0 and Bus.cells[1].millivolts == 3300.0
   expect Bus.chips[0].celsius > 25.1
 }
 
