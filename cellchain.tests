@@ -1,3 +1,5 @@
+import sim
+import tasks
 import ./simulator { Battery }
 
 const layout: List<CellCount> = [4, 3]
@@ -271,6 +273,17 @@ test "an unlisted cell that has been seen isn't forgotten when it dies" {
   Bus.cells[6].millivolts = 0.0
   monitor.scan()
   expect monitor.charging() == :refused(:unlisted_cells)
+}
+
+fn are_accepted(highest: protocol.Millivolts, drain_above: protocol.Millivolts) -> Bool {
+  _ = tasks.isolated(() => Limits { lowest: 2500, highest, drain_above }) catch _ { return false }
+  true
+}
+
+test "limits in the wrong order are refused" {
+  sim.allow_panics(1)
+  expect are_accepted(highest: 3650, drain_above: each(0, 3400, 3650))
+  expect not are_accepted(highest: 3400, drain_above: 3650)
 }
 
 expect Timing {} == Timing { settle: 50ms, max_age: 2s }
