@@ -130,3 +130,10 @@ test "it agrees with other chemistries, resistors and temperatures too" (seed: I
 
   expect chosen(boards, heat, limits) == plain_choice(boards, heat, limits)
 }
+
+test "whatever the limits are, an overcharged cell is drained" (drawn: Limits) {
+  limits = Limits { ..drawn, margin: 0 }
+  over = limits.highest + 1
+  if over == full_scale { return }
+  expect chosen([board([limits.lowest, over])], limits: limits) == [1]
+}
