@@ -17,7 +17,7 @@ pub data Limits {
 
   // A cell that's further than this from the typical one is reported as weak or high.
   tolerance: Millivolts = 150,
-} where 0 < lowest < highest < protocol.full_scale
+} where 0 < lowest < highest < protocol.full_scale, drain_above <= highest
 
 // What each chip's board can take. The allowance falls evenly from `warm_celsius`, and is nothing
 // at `hot_celsius`.
