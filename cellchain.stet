@@ -133,6 +133,11 @@ pub fn Monitor.scan(edit self) uses protocol.Bus {
         and any Bus.now returned now { now >= old @quiet_at })
   }
 
+  // If that rests on the chips' timers, they ran out before the settling time began.
+  claim before Bus.wait {
+    last Link.pause returned :all_off or any Bus.now returned now { now >= old @quiet_at }
+  }
+
   claim before Link.convert { Link.drain never called }
   claim before Link.convert {
     after Link.pause returned _ { Bus.wait(old @timing.settle) called }
