@@ -9,7 +9,16 @@
 - **Which chip?** SPEC.md says only that the chips are simulated. The protocol is this package's
   own, in the style of daisy-chained monitors, and matches no real part's registers.
 - **How much do the cells ripple under a real inverter?** The wire test allows 25 mV between
-  conversions. Much more would often stop charging, and could get sound wires blamed.
+  conversions. On two simulated chips of eight cells, 100 Hz at ±20 mV does no harm. At ±30 mV, 46%
+  of scans stop the charger and 14% blame a sound wire. Averaging would help, for more traffic.
+- **Should `weak` and `high` wait until most cells are measured?** They don't. In a four-cell battery
+  with one broken wire, 3300 mV beside 3500 is `weak`, though it's `good` once the wire is mended,
+  which strains rule 6. Withholding them would leave the agent with no verdict until a second scan.
+- **May a flickering wire move a reading by some 25 mV for one scan?** It may (see README.md), which
+  strains rules 1 and 5. Set `highest` and `margin` with that in hand. Measuring again after the wire
+  test would make it rarer, for 28 more bytes a chip.
+- **Will `Bus` be provided by a program that has other tasks?** Its operations can't sleep, so such a
+  program spins for over 60 ms a scan. Letting them would change `Bus` for every provider.
 
 ## Rules that must always hold
 1. The lowest cell is never drained.
