@@ -284,6 +284,7 @@ fn Monitor.record_failed_pause(edit self, should_be_off: Bool) {
 // A silent chip can't report a stuck resistor, which would disturb the next chip's nearest cell
 // too.
 fn Monitor.drop_unconfirmed(edit self) {
+  claim every at, cell in @cells { cell.reading is :invalid(_) or cell == (old @cells)[at] }
   claim every at in 0..@cells.size { is_undisturbed(at, @cells, @link.chips) }
   claim @link.chips.all(chip => chip.conducting == 0)
     or @cells.any(cell => cell.reading is :invalid(_))
