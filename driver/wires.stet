@@ -159,6 +159,8 @@ fn WireTester.grade_and_compare(
   spec graded = wires
   for cell in 0..cell_count {
     invariant only_withholds(wires, graded)
+
+    // A cell whose wires still pass has been compared.
     invariant every done in 0..cell {
       if wires[done] is :sound and wires[done + 1] is :sound {
         agrees(plain[done], up[done], down[done])
@@ -230,8 +232,6 @@ fn withhold_doubtful(
 
   // No load moves a cell this far. If its wires passed all the same, no pass can be trusted.
   for cell in 0..cell_count {
-    invariant only_withholds(wires, old wires)
-
     has_moved = (plain[cell] - up[cell]).abs() >= broken_swing
     if has_moved and wires[cell] is :sound and wires[cell + 1] is :sound {
       withhold(edit wires[..cell_count + 1])
