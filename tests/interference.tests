@@ -1,0 +1,80 @@
+// Runs the driver on a battery that's feeding an inverter.
+
+import cellchain { Diagnosis, Monitor }
+import math { tau }
+import random
+import cellchain/protocol { Bus, CellCount }
+import cellchain/simulator { Battery }
+
+// A sine wave on every cell, which reaches this many millivolts either way.
+data Ripple { millivolts: F64 = 0.0, hertz: F64 = 100.0 }
+
+// The battery holds each cell's mean voltage. The ripple is added while the chips hear a request.
+type Rig { battery: Battery, ripple: Ripple }
+
+Rig is Bus {
+  fn transfer(edit self, request: [u8], edit reply: [u8]) {
+    lift = @ripple.millivolts * (tau * @ripple.hertz * @battery.time.float_seconds()).sin()
+    for edit cell in @battery.cells { cell.millivolts += lift }
+    with Bus = edit @battery { Bus.transfer(request, edit reply) }
+    for edit cell in @battery.cells { cell.millivolts -= lift }
+  }
+
+  fn wait(edit self, time: Duration) { @battery.pass_time(time) }
+  fn now(self) -> Duration { @battery.time }
+}
+
+type Trial { rig: Rig, monitor: Monitor, rng: random.Rng }
+
+fn Trial.new(take battery: Battery, ripple: Ripple = Ripple {}, seed: Int = 0) -> Trial {
+  layout = battery.chips.map(chip => CellCount(chip.wires.size - 1))
+  heat = cellchain.Heat { resistor_ohms: 33, board_milliwatts: 1300 }
+  var rig = Rig { battery, ripple }
+  monitor = with Bus = edit rig { Monitor(layout, cellchain.lifepo4, heat) }
+  Trial { rig, monitor, rng: random.new(seed) }
+}
+
+// Scans after about a second, at any phase, and returns whether charging is allowed.
+fn Trial.scan(edit self) -> Bool {
+  @rig.battery.pass_time(1s + 1us * @rng.below(20_000))
+  with Bus = edit @rig {
+    @monitor.scan()
+    @monitor.charging() is :allowed_until(_)
+  }
+}
+
+fn good(count: Size) -> List<Diagnosis> { List.filled(count, :good) }
+
+fn expect_always_good(layout: [CellCount], ripple: Ripple) {
+  var trial = Trial(Battery(layout, 3300.0), ripple)
+  for _ in 0..1000 {
+    expect trial.scan()
+    expect trial.monitor.diagnose() == good(layout.sum())
+  }
+}
+
+test "an inverter's ripple doesn't stop the charger, or get a wire blamed" {
+  expect_always_good([8, 8], Ripple { millivolts: 30.0 })
+}
+
+test "nor does the worst ripple, on a short chain or a long one" {
+  set_time_limit(120s)
+  ripple = Ripple { millivolts: 50.0, hertz: each(99.0, 100.0, 101.0) }
+  expect_always_good([4], ripple)
+  expect_always_good(List<CellCount>.filled(16, 12), ripple)
+}
+
+test "bad wires are named through the ripple, and no others" {
+  var battery = Battery([8, 8], 3300.0), expected = good(16)
+  battery.chips[0].wires[3] = :broken
+  battery.chips[1].wires[5] = :loose(3000.0)
+  expected[2] = :unmeasured(:bad_wire(:sound, :broken))
+  expected[3] = :unmeasured(:bad_wire(:broken, :sound))
+  expected[12] = :unmeasured(:bad_wire(:sound, :loose))
+  expected[13] = :unmeasured(:bad_wire(:loose, :sound))
+  var trial = Trial(battery, Ripple { millivolts: 50.0 })
+  for _ in 0..1000 {
+    expect not trial.scan()
+    expect trial.monitor.diagnose() == expected
+  }
+}
