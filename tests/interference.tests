@@ -3,7 +3,7 @@
 import cellchain { Diagnosis, Monitor }
 import math { tau }
 import random
-import cellchain/protocol { Bus, CellCount }
+import cellchain/protocol { Bus, CellCount, Command }
 import cellchain/simulator { Battery }
 
 // A sine wave on every cell, which reaches this many millivolts either way.
@@ -77,4 +77,53 @@ test "bad wires are named through the ripple, and no others" {
     expect not trial.scan()
     expect trial.monitor.diagnose() == expected
   }
+}
+
+// Each chip has wires that are good enough, or one that has to be named. The cells stay within
+// their limits.
+fn draw_battery(edit rng: random.Rng) -> Battery {
+  layout = List<CellCount>.filled_by(1 + rng.below(16), _ => 1 + rng.below(12))
+  var battery = Battery(layout, 0.0)
+  for edit cell in battery.cells { cell.millivolts = F64(2550 + rng.below(1051)) }
+  has_bad_wires = rng.chance(0.5)
+  for edit chip in battery.chips {
+    if has_bad_wires and rng.chance(0.5) {
+      at = rng.below(chip.wires.size)
+      chip.wires[at] = if rng.chance(0.5) { :broken } else { :loose(F64(3000 + rng.below(4000))) }
+    } else {
+      for edit wire in chip.wires { wire = :loose(F64(100 * rng.below(11))) }
+    }
+  }
+
+  battery
+}
+
+// Conversions that have to be tried again spread a scan out in time.
+fn expect_no_difference(ripple: Ripple, edit rng: random.Rng) {
+  var battery = draw_battery(edit rng)
+  for command in [Command.measure, :pull_up, :pull_down] {
+    battery.chips[0].commands_to_miss.grow_by(rng.below(3), command)
+  }
+
+  var quiet = Trial(battery), rippled = Trial(battery, ripple, seed: rng.below(1_000_000))
+  for _ in 0..3 {
+    expect rippled.scan() == quiet.scan()
+    expect rippled.monitor.diagnose() == quiet.monitor.diagnose()
+    for at, cell in rippled.monitor.cells {
+      :valid(millivolts) = cell.reading else continue
+      error = F64(millivolts) - rippled.rig.battery.cells[at].millivolts
+      expect error.abs() < ripple.millivolts + 1.0
+    }
+  }
+}
+
+test "an ordinary inverter changes no verdict, whatever the chain and its wires" (seed: Int) {
+  var rng = random.new(seed)
+  ripple = Ripple { millivolts: F64(rng.below(51)), hertz: 99.0 + F64(rng.below(21)) / 10.0 }
+  expect_no_difference(ripple, edit rng)
+}
+
+test "nor does a ripple of 12 mV at any frequency" (seed: Int) {
+  var rng = random.new(seed)
+  expect_no_difference(Ripple { millivolts: 12.0, hertz: 1000.0 * rng.float() }, edit rng)
 }
