@@ -8,10 +8,6 @@
   chip's resistors, and says little about the cells.
 - **Which chip?** SPEC.md says only that the chips are simulated. The protocol is this package's
   own, in the style of daisy-chained monitors, and matches no real part's registers.
-- **How much do the cells ripple under a real inverter?** The wire test allows 25 mV between
-  conversions. On two simulated chips of eight cells, 100 Hz at ±20 mV does no harm. At ±30 mV,
-  nearly half of scans stop the charger, and one in six blames a sound wire. Averaging would help,
-  for more traffic.
 - **Should `weak` and `high` wait until most cells are measured?** They don't. In a four-cell battery
   with one broken wire, 3300 mV beside 3500 is `weak`, though it's `good` once the wire is mended,
   which strains rule 6. Withholding them would leave the agent with no verdict until a second scan.
@@ -29,6 +25,7 @@
 5. Charging is allowed only while every cell has a fresh, valid reading within its limits.
 6. A bad wire isn't blamed on a cell, and a bad cell isn't blamed on a wire.
 7. Bus traffic stays small: one command serves the whole chain, and retries are limited.
+8. An ordinary inverter never gets a sound wire blamed.
 
 ## Other rules
 - Nothing is drained while any cell is under its lower limit or reads at the chips' full scale, while

@@ -315,8 +315,8 @@ fn Monitor.may_be_on(self, at: Int) -> Bool {
 fn Monitor.measure(edit self) {
   claim Bus.transfer.calls.size <= 30
   claim switches.sent_no_drain()
-  claim last Bus.now returned now and @measured_at == now
-  claim before Bus.now { Link.convert never called }
+  claim Bus.now called and Bus.now.calls[0].result == @measured_at
+  claim before Link.convert { Bus.now called }
   claim is_plain_conversion(@samples)
   claim every cell in @cells { is_well_founded(cell, @samples, @tester) }
   claim @tester.has_tested(@samples, @link.cells_per_chip)

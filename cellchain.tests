@@ -242,6 +242,14 @@ test "a healthy scan takes 98 bytes a chip, plus 35" {
   expect battery.bytes_moved == 98 * chip_count + 35 and battery.draining() == [11]
 }
 
+test "a healthy scan of 16 chips takes under 100 ms" {
+  long = List<CellCount>.filled(16, 12)
+  var battery = Battery(long, 3450.0)
+  battery.cells[11].millivolts = 3600.0
+  with Bus = edit battery { _ = scanned(long) }
+  expect battery.time < 100ms and battery.draining() == [11]
+}
+
 test "an NMC battery has its own limits" {
   var monitor = Monitor(layout, nmc, heat)
   Bus.set_voltages([2800, 3900, 3300, 3901, 3300, 3300, 4200])

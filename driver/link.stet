@@ -10,6 +10,9 @@ import ./switches
 // How often a step is tried before the chips that haven't done it are given up on for this scan.
 const max_attempts = 3
 
+// A 50 Hz inverter draws its current in pulses this far apart, and every cell's voltage follows.
+const ripple_period = 10ms
+
 // One chip's results from one conversion.
 pub data Sample { celsius: i8, millivolts: [Millivolts; protocol.channels_per_chip] }
 
@@ -31,6 +34,9 @@ pub type Link {
   // Set once a chip has answered from beyond the last one. It stays set, since a chip that misses a
   // request looks just like no chip.
   pub readonly has_extra_chip: Bool = false,
+
+  // When the first conversion since the latest pause began.
+  first_conversion_at: Duration? = none,
   buffer: List<u8>,
 }
   where chips.size >= 1,
@@ -59,6 +65,7 @@ pub fn Link.pause(edit self) -> Pause {
   claim before Link.read_status { last send(command) returned _ and command is :pause }
   claim (result is :some_on) == @chips.any(chip => chip.conducting is some(bits) and bits != 0)
 
+  @first_conversion_at = none
   for edit chip in @chips { chip.conducting = none }
   for attempt in 0..max_attempts {
     invariant @is_status_as_reported() and Bus.transfer.calls.size == 2 * attempt
@@ -146,9 +153,22 @@ pub fn Link.convert(edit self, command: Command, edit samples: [Sample?]) {
     }
 
   for _ in 0..max_attempts {
+    @wait_for_same_phase()
     send(command)
     Bus.wait(protocol.conversion_time)
     if @read_cells(edit samples) { return }
+  }
+}
+
+// A scan's conversions begin a whole number of the ripple's periods apart. So it adds nearly the
+// same to each, and drops out when they're compared.
+fn Link.wait_for_same_phase(edit self) {
+  now = Bus.now()
+  if @first_conversion_at is some(first) {
+    elapsed = now - first
+    Bus.wait(elapsed.round_up(ripple_period) - elapsed)
+  } else {
+    @first_conversion_at = now
   }
 }
 

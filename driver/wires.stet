@@ -11,7 +11,8 @@ import ./cells { Channel, Fault, Wire }
 import ./link { Link, Sample }
 import ./switches
 
-// How much a cell's own voltage may differ between the two conversions.
+// How much a cell's own voltage may differ between two conversions. An inverter's ripple may be
+// larger, since Link times them to meet it at the same phase.
 const ripple = 25
 
 // With a test current of 100 uA, a wire swings by 200 mV for each kilohm.
