@@ -1,6 +1,6 @@
-// Runs the driver on a battery that's feeding an inverter.
+// Runs the driver on a battery that's feeding an inverter, or has a wire that opens for an instant.
 
-import cellchain { Diagnosis, Monitor }
+import cellchain { Diagnosis, Monitor, Reading }
 import math { tau }
 import random
 import cellchain/protocol { Bus, CellCount, Command }
@@ -9,14 +9,26 @@ import cellchain/simulator { Battery }
 // A sine wave on every cell, which reaches this many millivolts either way.
 data Ripple { millivolts: F64 = 0.0, hertz: F64 = 100.0 }
 
+// A wire is open for just one of a scan's conversions, which are counted from 0.
+data Flicker { chip: Size = 0, wire: Size, conversion: Size }
+
 // The battery holds each cell's mean voltage. The ripple is added while the chips hear a request.
-type Rig { battery: Battery, ripple: Ripple }
+type Rig { battery: Battery, ripple: Ripple, flicker: Flicker? = none, conversions: Int = 0 }
 
 Rig is Bus {
   fn transfer(edit self, request: [u8], edit reply: [u8]) {
     lift = @ripple.millivolts * (tau * @ripple.hertz * @battery.time.float_seconds()).sin()
     for edit cell in @battery.cells { cell.millivolts += lift }
-    with Bus = edit @battery { Bus.transfer(request, edit reply) }
+    converts = [Command.measure, :pull_up, :pull_down].any(command => command.code == request[0])
+    if converts and @flicker is some(flicker) and flicker.conversion == @conversions {
+      wire = replace(edit @battery.chips[flicker.chip].wires[flicker.wire], :broken)
+      with Bus = edit @battery { Bus.transfer(request, edit reply) }
+      @battery.chips[flicker.chip].wires[flicker.wire] = wire
+    } else {
+      with Bus = edit @battery { Bus.transfer(request, edit reply) }
+    }
+
+    @conversions += Int(converts)
     for edit cell in @battery.cells { cell.millivolts -= lift }
   }
 
@@ -35,7 +47,9 @@ fn Trial.new(take battery: Battery, ripple: Ripple = Ripple {}, seed: Int = 0) -
 }
 
 // Scans after about a second, at any phase, and returns whether charging is allowed.
-fn Trial.scan(edit self) -> Bool {
+fn Trial.scan(edit self, flicker: Flicker? = none) -> Bool {
+  @rig.flicker = flicker
+  @rig.conversions = 0
   @rig.battery.pass_time(1s + 1us * @rng.below(20_000))
   with Bus = edit @rig {
     @monitor.scan()
@@ -126,4 +140,45 @@ test "an ordinary inverter changes no verdict, whatever the chain and its wires"
 test "nor does a ripple of 12 mV at any frequency" (seed: Int) {
   var rng = random.new(seed)
   expect_no_difference(Ripple { millivolts: 12.0, hertz: 1000.0 * rng.float() }, edit rng)
+}
+
+fn one_chip(voltages: [Int]) -> Battery {
+  var battery = Battery([voltages.size], 0.0)
+  for at, millivolts in voltages { battery.cells[at].millivolts = F64(millivolts) }
+  battery
+}
+
+// A wire that opens as one scan ends is still displaced when the next begins. No scan here makes a
+// sixth conversion, so a 5 is an ordinary scan.
+fn after_any_scan(take battery: Battery, wire: Size) -> Trial {
+  var trial = Trial(battery)
+  _ = trial.scan(Flicker { wire, conversion: each(0..=5) })
+  trial
+}
+
+test "a wire that's open for one conversion doesn't get the lowest cell drained" {
+  var battery = one_chip([3450, 3450, 3445, 3450])
+  battery.chips[0].wires[2] = :loose(200.0)
+  var trial = after_any_scan(battery, wire: 2)
+  _ = trial.scan(Flicker { wire: 2, conversion: each(0..5) })
+  expect trial.rig.battery.draining() == []
+}
+
+test "nor an overcharged cell charged" {
+  var battery = one_chip([3600, 3600, 3600, 3680])
+  battery.chips[0].wires[4] = :loose(400.0)
+  var trial = after_any_scan(battery, wire: 4)
+  expect not trial.scan(Flicker { wire: 4, conversion: each(0..5) })
+}
+
+test "a battery with steady wires of a kilohm is charged and balanced" {
+  voltages = [3450, 3450, 3445, 3500]
+  var battery = one_chip(voltages)
+  for wire in [2, 4] { battery.chips[0].wires[wire] = :loose(1000.0) }
+  var trial = Trial(battery)
+  for _ in 0..2 {
+    expect trial.scan()
+    expect trial.monitor.cells.map(cell => cell.reading) == voltages.map(it => Reading.valid(it))
+    expect trial.monitor.diagnose() == good(4) and trial.rig.battery.draining() == [3]
+  }
 }
