@@ -182,3 +182,42 @@ test "a battery with steady wires of a kilohm is charged and balanced" {
     expect trial.monitor.diagnose() == good(4) and trial.rig.battery.draining() == [3]
   }
 }
+
+// The cells lie close to each other and to a limit, where a millivolt can turn a decision.
+fn draw_close_battery(edit rng: random.Rng) -> Battery {
+  var battery = Battery(List<CellCount>.filled_by(1 + rng.below(3), _ => 1 + rng.below(5)), 0.0)
+  spread = 1 + rng.below(40)
+  lowest = [2500, 3500, 3650][rng.below(3)] - rng.below(2 * spread)
+  for edit cell in battery.cells { cell.millivolts = F64(lowest + rng.below(spread)) }
+  for edit chip in battery.chips {
+    for edit wire in chip.wires {
+      if rng.chance(0.7) { wire = :loose(F64(rng.below(10 << rng.below(9)))) }
+    }
+  }
+
+  battery
+}
+
+test "no one conversion with an open wire gets a cell harmed, in any battery" (seed: Int) {
+  var rng = random.new(seed)
+  for _ in 0..10 {
+    size = if rng.chance(0.7) { 0.0 } else { F64(rng.below(51)) }
+    ripple = Ripple { millivolts: size, hertz: 99.0 + 2.0 * rng.float() }
+    var trial = Trial(draw_close_battery(edit rng), ripple, seed)
+    chip = rng.below(trial.rig.battery.chips.size)
+    wire = rng.below(trial.rig.battery.chips[chip].wires.size)
+    for _ in 0..10 {
+      if rng.chance(0.2) {
+        trial.rig.battery.chips[chip].commands_to_miss.push(:measure)
+      }
+
+      may_charge = trial.scan(Flicker { chip, wire, conversion: rng.below(5) })
+      voltages = trial.rig.battery.cells.map(cell => cell.millivolts.round())
+      if may_charge {
+        expect voltages.all(it => 2500.0 - size <= it <= 3650.0 + size)
+      }
+
+      for at in trial.rig.battery.draining() { expect voltages.any(other => other < voltages[at]) }
+    }
+  }
+}
