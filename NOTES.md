@@ -11,9 +11,6 @@
 - **Should `weak` and `high` wait until most cells are measured?** They don't. In a four-cell battery
   with one broken wire, 3300 mV beside 3500 is `weak`, though it's `good` once the wire is mended,
   which strains rule 6. Withholding them would leave the agent with no verdict until a second scan.
-- **May a flickering wire move a reading by some 25 mV for one scan?** It may (see README.md), which
-  strains rules 1 and 5. Set `highest` and `margin` with that in hand. Measuring again after the wire
-  test would make it rarer, for 28 more bytes a chip.
 - **Will `Bus` be provided by a program that has other tasks?** Its operations can't sleep, so such a
   program spins for over 60 ms a scan. Letting them would change `Bus` for every provider.
 
@@ -26,6 +23,8 @@
 6. A bad wire isn't blamed on a cell, and a bad cell isn't blamed on a wire.
 7. Bus traffic stays small: one command serves the whole chain, and retries are limited.
 8. An ordinary inverter never gets a sound wire blamed.
+9. The lowest cell is never drained, and a cell outside its limits is never charged, on the word of
+   one conversion with an open wire.
 
 ## Other rules
 - Nothing is drained while any cell is under its lower limit or reads at the chips' full scale, while
@@ -46,6 +45,8 @@
 - A chip's cells are also `unsteady` if one reads over 25 mV below the middle of its two readings
   under the test currents, or over 300 mV above both. So a load that switches just then stops
   charging for one scan.
+- A reading is the first plain conversion's. But if just one of the two is outside the limits, the
+  reading is that one, or the cell is `unsteady` if they're over 25 mV apart.
 - A cell that looks dead on a chip with a bad wire is `obscured`, as are its neighbors on that chip,
   until the wire is mended.
 - Once a chip has answered from beyond the listed ones, or an unused channel has read over 500 mV,

@@ -13,7 +13,7 @@ import ./driver/link { Link, Pause, Sample }
 import ./driver/settings
 import ./driver/switches
 import ./driver/wires { WireTester }
-import ./protocol { Bus, CellCount }
+import ./protocol { Bus, CellCount, Millivolts }
 
 pub type Cell = cells.Cell
 pub type Channel = cells.Channel
@@ -55,7 +55,10 @@ pub unique type Monitor {
   pub readonly heat: Heat,
   pub readonly timing: Timing,
   link: Link,
+
+  // The plain conversions from before and after the wire test.
   samples: List<Sample?>,
+  second_samples: List<Sample?>,
   tester: WireTester,
   planner: Planner,
 
@@ -63,6 +66,7 @@ pub unique type Monitor {
   quiet_at: Duration,
 }
   where samples.size == link.chips.size,
+    samples.size == second_samples.size,
     samples.size == tester.chip_count,
     samples.size == planner.heat_left.size,
     cells.size == planner.ranks.size,
@@ -114,6 +118,7 @@ pub fn Monitor.new(
     timing,
     link: Link(cells_per_chip),
     samples: List.filled(cells_per_chip.size, none),
+    second_samples: List.filled(cells_per_chip.size, none),
     tester: WireTester(cells_per_chip.size),
 
     // The program may have restarted in the middle of draining.
@@ -154,15 +159,30 @@ pub fn Monitor.scan(edit self) uses protocol.Bus {
   claim Link.convert called or @cells.all(cell => cell.reading is :invalid(_))
   claim before Link.drain { Link.convert called }
 
-  // A scan's first conversion is its only plain one, and `measured_at` is read before it.
-  claim before Link.convert(_, command) { (command is :measure) == (Link.convert never called) }
+  // A scan's first conversion is a plain one, and `measured_at` is read before it.
+  claim before Link.convert(_, command) { command is :measure or Link.convert called }
   claim every Monitor.measure(measured) returned _ { measured.measured_at == @measured_at }
-  claim never uses Link.convert except [Monitor.measure]
+  claim before Monitor.measure_again { Monitor.measure returned _ }
+  claim never uses Link.convert except [Monitor.measure, Monitor.measure_again]
 
-  // A valid reading is its own channel's, from that conversion, and both its wires have passed.
-  claim is_plain_conversion(@samples)
-  claim every cell in @cells { is_well_founded(cell, @samples, @tester) }
+  // A valid reading is its own channel's, from a plain conversion, and both its wires have passed.
+  claim every Monitor.measure(measured) returned _ { measured.samples == @samples }
+  claim every cell in @cells {
+    is_well_founded(cell, @samples, @tester)
+      or is_confirmed(cell, @samples, @second_samples, @tester, @limits)
+  }
+
   claim Link.convert never called or @tester.has_tested(@samples, @link.cells_per_chip)
+
+  // Readings can only allow charging or draining if there were two plain conversions, and each of
+  // them bears that out by itself. So it does no harm if one is wrong, by however much.
+  claim @cells.any(cell => cell.reading is :invalid(_))
+    or Link.convert(command: :measure).calls.size == 2
+  claim every Link.convert(_, command, found) returned _ {
+    if command is :measure {
+      charging.is_borne_out(@cells, found, @limits) and balance.is_borne_out(@cells, found, @limits)
+    }
+  }
 
   // A reading is only valid if the resistors of its cell and both neighbors have since been said to
   // be still off.
@@ -210,6 +230,9 @@ pub fn Monitor.scan(edit self) uses protocol.Bus {
   Bus.wait(@timing.settle)
   @measure()
 
+  // If a reading is missing, nothing will be drained or charged, so there's nothing to confirm.
+  if @cells.all(cell => cell.reading is :valid(_)) { @measure_again() }
+
   // Make sure that no resistor stuck meanwhile.
   if not @link.confirm_pause() {
     if @link.is_any_on() { @record_failed_pause(should_be_off: true) } else { @drop_unconfirmed() }
@@ -218,7 +241,7 @@ pub fn Monitor.scan(edit self) uses protocol.Bus {
 
   if @cells.any(cell => cell.reading is :invalid(_)) { return }
   if @has_unlisted_cells or not @is_fresh(Bus.now()) { return }
-  @planner.choose(edit @cells[..], @samples, @limits, @heat)
+  @planner.choose(edit @cells[..], @samples, @second_samples, @limits, @heat)
   if @cells.any(cell => cell.is_draining) {
     @link.drain(@cells)
     @quiet_at = Bus.now() + protocol.drain_timeout
@@ -314,9 +337,12 @@ fn Monitor.may_be_on(self, at: Int) -> Bool {
 // reading.
 fn Monitor.measure(edit self) {
   claim Bus.transfer.calls.size <= 30
+  claim Bus.transfer.calls.size <= 18 or @cells.any(cell => cell.reading is :invalid(_))
+  claim Link.convert(command: :measure).calls.size == 1
   claim switches.sent_no_drain()
   claim Bus.now called and Bus.now.calls[0].result == @measured_at
   claim before Link.convert { Bus.now called }
+  claim before Link.convert(_, command) { (command is :measure) == (Link.convert never called) }
   claim is_plain_conversion(@samples)
   claim every cell in @cells { is_well_founded(cell, @samples, @tester) }
   claim @tester.has_tested(@samples, @link.cells_per_chip)
@@ -334,6 +360,52 @@ fn Monitor.measure(edit self) {
       (some(sample), none) => :valid(sample.millivolts[cell.channel])
     }
   }
+
+  prove every chip, cell_count in @link.cells_per_chip {
+    every wire in 0..=cell_count {
+      @tester.has_passed(chip, wire) or @cells.any(cell => cell.reading is :invalid(_))
+    }
+  } by {
+    cells.lists_each_cell(@cells, @link.cells_per_chip, chip, min(wire, cell_count - 1))
+  }
+}
+
+// A wire that's open for an instant can move a reading by less than the test notices, and still by
+// enough to turn a decision. It can't spoil two conversions.
+fn Monitor.measure_again(edit self) {
+  proved require every cell in @cells { is_well_founded(cell, @samples, @tester) }
+  claim Bus.transfer.calls.size <= 6
+  claim switches.sent_no_drain()
+  claim Link.convert(command: :measure).calls.size == 1
+  claim is_plain_conversion(@second_samples)
+  claim every cell in @cells {
+    is_confirmed(cell, @samples, @second_samples, @tester, @limits)
+  }
+
+  @link.convert(:measure, edit @second_samples[..])
+  for at, edit cell in @cells {
+    invariant every done in @cells[..at] {
+      is_confirmed(done, @samples, @second_samples, @tester, @limits)
+    }
+
+    invariant every later in @cells[at..] { is_well_founded(later, @samples, @tester) }
+
+    :valid(first) = cell.reading else continue
+    cell.reading = match @second_samples[cell.chip] {
+      none => :invalid(:no_answer)
+      some(sample) => reconcile(first, sample.millivolts[cell.channel], @limits)
+    }
+  }
+}
+
+// If only one reading is within the limits, a cell that's right at a limit gets the other. A wider
+// gap is the doing of a wire or a load, and mustn't be blamed on the cell.
+fn reconcile(first: Millivolts, second: Millivolts, limits: Limits) -> Reading {
+  is_first_within = limits.lowest <= first <= limits.highest
+  is_second_within = limits.lowest <= second <= limits.highest
+  if is_first_within == is_second_within { return :valid(first) }
+  if (first - second).abs() > wires.ripple { return :invalid(:unsteady) }
+  :valid(if is_first_within { second } else { first })
 }
 
 // A cell with a broken wire can read nothing in a plain conversion. It shows once the inputs are
@@ -367,6 +439,25 @@ spec fn is_well_founded(cell: Cell, samples: [Sample?], tester: WireTester) -> B
       and millivolts == sample.millivolts[cell.channel]
       and tester.has_passed(cell.chip, cell.channel)
       and tester.has_passed(cell.chip, cell.channel + 1)
+  }
+}
+
+// A valid reading is the first conversion's, unless only the second is outside the limits, and is
+// close to it. It's only within the limits if both are.
+spec fn is_confirmed(
+  cell: Cell,
+  samples: [Sample?],
+  second_samples: [Sample?],
+  tester: WireTester,
+  limits: Limits,
+) -> Bool {
+  :valid(millivolts) = cell.reading else return true
+  first = link.voltage_of(cell, samples) else return false
+  second = link.voltage_of(cell, second_samples) else return false
+  if limits.lowest <= first <= limits.highest and not (limits.lowest <= second <= limits.highest) {
+    is_well_founded(cell, second_samples, tester) and -25 <= millivolts - first <= 25
+  } else {
+    is_well_founded(cell, samples, tester)
   }
 }
 

@@ -123,6 +123,22 @@ test "charging is allowed at each limit, and refused just past it" {
   expect scanned().charging() == :refused(:too_high(cell))
 }
 
+fn reconciled(first: Millivolts, second: Millivolts) -> Reading {
+  reconcile(first, second, lifepo4)
+}
+
+test reconciled {
+  3300, 3650 => :valid(3300)
+  3700, 3651 => :valid(3700)
+  3626, 3651 => :valid(3651)
+  3651, 3626 => :valid(3651)
+  3625, 3651 => :invalid(:unsteady)
+  3651, 3625 => :invalid(:unsteady)
+  2500, 2499 => :valid(2499)
+  2499, 2500 => :valid(2499)
+  2525, 2499 => :invalid(:unsteady)
+}
+
 test "charging stops when the readings get old, counting from before they were taken" {
   monitor = scanned()
   :allowed_until(end) = monitor.charging() else panic("refused")
@@ -233,13 +249,13 @@ test "a board with a broken thermometer drains nothing, and the others carry on"
   expect scanned().charging() is :allowed_until(_) and Bus.draining() == [5]
 }
 
-test "a healthy scan takes 98 bytes a chip, plus 35" {
+test "a healthy scan takes 126 bytes a chip, plus 41" {
   chip_count = each(1, 2, 16)
   long = List<CellCount>.filled(chip_count, 12)
   var battery = Battery(long, 3450.0)
   battery.cells[11].millivolts = 3600.0
   with Bus = edit battery { _ = scanned(long) }
-  expect battery.bytes_moved == 98 * chip_count + 35 and battery.draining() == [11]
+  expect battery.bytes_moved == 126 * chip_count + 41 and battery.draining() == [11]
 }
 
 test "a healthy scan of 16 chips takes under 100 ms" {

@@ -25,17 +25,20 @@ pub fn Planner.new(cell_count: Size, chip_count: Size) -> Planner {
 
 // Goes through the cells from the fullest down, and marks each one for draining unless a neighbor
 // is marked or its board has no heat to spare. A tie goes to the cell nearer the negative end.
+// Since either conversion may be wrong, a cell has to be above the lowest by the margin in both.
 pub fn Planner.choose(
   edit self,
   edit all_cells: [Cell],
   samples: [Sample?],
+  second_samples: [Sample?],
   limits: Limits,
   heat: Heat,
 ) {
-  require @ranks.size == all_cells.size, @heat_left.size == samples.size
+  require @ranks.size == all_cells.size, @heat_left.size == samples.size == second_samples.size
   require every cell in all_cells { cell.chip < samples.size }
   proved require every cell in all_cells { not cell.is_draining }
   claim spares_lowest(all_cells, limits)
+  claim is_borne_out(all_cells, samples, limits) and is_borne_out(all_cells, second_samples, limits)
   claim keeps_neighbors_apart(all_cells)
   claim keeps_heat_limits(all_cells, samples, limits, heat)
   claim every i in 0..all_cells.size {
@@ -46,6 +49,8 @@ pub fn Planner.choose(
 
   lowest = lowest_voltage(all_cells, limits) else return
   threshold = max(limits.drain_above, lowest + limits.margin)
+  first_lowest = lowest_in(samples, all_cells)
+  second_lowest = lowest_in(second_samples, all_cells)
   for chip, sample in samples {
     invariant every done in 0..chip { 0 <= @heat_left[done] <= heat_limit(samples[done], heat) }
 
@@ -67,6 +72,8 @@ pub fn Planner.choose(
     at = rank & ((1 << place_bits) - 1)
     cell = all_cells.get(at) else panic("a rank holds a cell's place")
     if voltage(cell) <= threshold { break }
+    if voltage_in(samples, cell) <= first_lowest + limits.margin { continue }
+    if voltage_in(second_samples, cell) <= second_lowest + limits.margin { continue }
     if is_draining(all_cells, at - 1) or is_draining(all_cells, at + 1) { continue }
 
     // The charger may lift the cell to its limit before the next scan.
@@ -100,6 +107,22 @@ fn voltage(cell: Cell) -> Millivolts {
   millivolts
 }
 
+fn lowest_in(samples: [Sample?], all_cells: [Cell]) -> Millivolts {
+  require every cell in all_cells { cell.chip < samples.size }
+  claim result == full_scale or all_cells.any(cell => link.voltage_of(cell, samples) == result)
+
+  var lowest: Millivolts = full_scale
+  for cell in all_cells { lowest = min(lowest, voltage_in(samples, cell)) }
+  lowest
+}
+
+fn voltage_in(samples: [Sample?], cell: Cell) -> Millivolts {
+  require cell.chip < samples.size
+
+  sample = samples[cell.chip] else panic("a valid reading's chip answered both conversions")
+  sample.millivolts[cell.channel]
+}
+
 fn is_draining(all_cells: [Cell], at: Int) -> Bool {
   all_cells.get(at) is some(cell) and cell.is_draining
 }
@@ -125,6 +148,17 @@ pub spec fn spares_lowest(all_cells: [Cell], limits: Limits) -> Bool {
         and any other in all_cells {
           other.reading is :valid(lower) and lower + limits.margin < millivolts
         }
+    }
+  }
+}
+
+// This conversion found another cell lower than each one that's drained, by more than the margin.
+pub spec fn is_borne_out(all_cells: [Cell], samples: [Sample?], limits: Limits) -> Bool {
+  every cell in all_cells {
+    if cell.is_draining {
+      link.voltage_of(cell, samples) is some(millivolts) and any other in all_cells {
+        link.voltage_of(other, samples) is some(lower) and lower + limits.margin < millivolts
+      }
     }
   }
 }

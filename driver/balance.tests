@@ -12,15 +12,34 @@ fn board(voltages: [Millivolts], celsius: i8 = 25) -> Board {
   Board { celsius, readings: voltages.map(it => Reading.valid(it)) }
 }
 
+fn Board.sample(self) -> Sample {
+  var sample = Sample { celsius: @celsius, millivolts: [0; 12] }
+  for channel, reading in @readings {
+    if reading is :valid(millivolts) { sample.millivolts[channel] = millivolts }
+  }
+
+  sample
+}
+
 fn chosen(boards: [Board], heat: Heat = three_resistors, limits: Limits = lifepo4) -> List<Int> {
-  var all_cells = List<Cell>(), samples = List<Sample?>()
+  samples = boards.map<Sample?>(it => it.sample())
+  chosen_from(boards, samples, samples, heat, limits)
+}
+
+fn chosen_from(
+  boards: [Board],
+  first: [Sample?],
+  second: [Sample?],
+  heat: Heat,
+  limits: Limits,
+) -> List<Int> {
+  var all_cells = List<Cell>()
   for chip, each_board in boards {
-    samples.push(Sample { celsius: each_board.celsius, millivolts: [0; 12] })
     for channel, reading in each_board.readings { all_cells.push(Cell { chip, channel, reading }) }
   }
 
-  var planner = Planner(all_cells.size, samples.size)
-  planner.choose(edit all_cells[..], samples, limits, heat)
+  var planner = Planner(all_cells.size, boards.size)
+  planner.choose(edit all_cells[..], first, second, limits, heat)
   List.filled_by(all_cells.size, i => i).filter(i => all_cells[i].is_draining)
 }
 
@@ -40,6 +59,24 @@ test on_one_board {
   [2500, 3600]                               => [1]
   [2499, 3600]                               => []
   [3450, 3600, 3450, 5000]                   => []
+}
+
+// One conversion agrees with the readings, and it makes no difference which.
+fn despite(other: [Millivolts]) -> List<Int> {
+  readings = board([3450, 3550, 3500])
+  agreeing: List<Sample?> = [readings.sample()]
+  differing: List<Sample?> = [board(other).sample()]
+  found = chosen_from([readings], agreeing, differing, three_resistors, lifepo4)
+  expect found == chosen_from([readings], differing, agreeing, three_resistors, lifepo4)
+  found
+}
+
+test despite {
+  [3410, 3510, 3460] => [1]
+  [3450, 3466, 3500] => [1]
+  [3450, 3465, 3500] => [2]
+  [3550, 3450, 3500] => [2]
+  [3500, 3500, 3500] => []
 }
 
 test "the fuller of two neighbors on different boards wins" {

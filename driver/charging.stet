@@ -3,6 +3,7 @@
 must only panic explicitly
 
 import ./cells { Cell }
+import ./link { Sample }
 import ./settings { Limits }
 
 // A time is on the clock of `Bus.now`.
@@ -44,6 +45,15 @@ pub fn first_objection(all_cells: [Cell], limits: Limits) -> Refusal? {
 
 pub spec fn is_within_limits(cell: Cell, limits: Limits) -> Bool {
   cell.reading is :valid(millivolts) and limits.lowest <= millivolts <= limits.highest
+}
+
+// If the readings allow charging, this conversion found every cell within its limits too.
+pub spec fn is_borne_out(all_cells: [Cell], samples: [Sample?], limits: Limits) -> Bool {
+  if all_cells.all(cell => is_within_limits(cell, limits)) {
+    every cell in all_cells {
+      link.voltage_of(cell, samples) is some(it) and limits.lowest <= it <= limits.highest
+    }
+  }
 }
 
 // A refusal that names a cell is right about it.

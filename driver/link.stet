@@ -16,6 +16,11 @@ const ripple_period = 10ms
 // One chip's results from one conversion.
 pub data Sample { celsius: i8, millivolts: [Millivolts; protocol.channels_per_chip] }
 
+// What one conversion of the whole chain found for a cell. Only claims use this.
+pub spec fn voltage_of(cell: Cell, samples: [Sample?]) -> Millivolts? {
+  if samples.get(cell.chip) is some(some(sample)) { sample.millivolts[cell.channel] } else { none }
+}
+
 // What the latest pause found out about the resistors.
 pub type Pause = all_off | some_on | unconfirmed
 

@@ -13,7 +13,7 @@ import ./switches
 
 // How much a cell's own voltage may differ between two conversions. An inverter's ripple may be
 // larger, since Link times them to meet it at the same phase.
-const ripple = 25
+pub const ripple = 25
 
 // With a test current of 100 uA, a wire swings by 200 mV for each kilohm.
 const loose_swing = 200
@@ -58,6 +58,10 @@ pub fn WireTester.run(edit self, edit link: Link, measured: [Sample?]) {
   require link.chips.size == @chip_count, measured.size == @chip_count
   claim switches.sent_no_drain()
   claim Bus.transfer.calls.size <= 24
+  claim Bus.transfer.calls.size <= 12 or any chip, cell_count in link.cells_per_chip {
+    any wire in 0..=cell_count { not @has_passed(chip, wire) }
+  }
+
   claim @has_tested(measured, link.cells_per_chip)
 
   @pull_both_ways(edit link)
@@ -186,6 +190,7 @@ fn agrees(plain: Millivolts, up: Millivolts, down: Millivolts) -> Bool {
 }
 
 fn grade(plain: Voltages, up: Voltages, down: Voltages, cell_count: CellCount) -> Wires {
+  claim are_unused_sound(result, cell_count)
   claim every cell in 0..cell_count {
     if result[cell] is :sound and result[cell + 1] is :sound {
       (up[cell] - down[cell]).abs() < loose_swing + ripple
@@ -230,6 +235,7 @@ fn withhold_doubtful(
   cell_count: CellCount,
 ) {
   claim only_withholds(wires, old wires)
+  claim if are_unused_sound(old wires, cell_count) { are_unused_sound(wires, cell_count) }
 
   // No load moves a cell this far. If its wires passed all the same, no pass can be trusted.
   for cell in 0..cell_count {
@@ -316,6 +322,10 @@ spec fn is_within(swings: Swings, limits: Swings) -> Bool {
   every at in 0..wires_per_chip { swings[at] <= limits[at] }
 }
 
+spec fn are_unused_sound(wires: Wires, cell_count: CellCount) -> Bool {
+  every at in cell_count + 1..wires_per_chip { wires[at] is :sound }
+}
+
 spec fn only_withholds(wires: Wires, earlier: Wires) -> Bool {
   every at, wire in earlier {
     wires[at] == wire or (wire is :sound and wires[at] is :unknown)
@@ -348,7 +358,7 @@ spec fn passes_only_steady(
 ) -> Bool {
   wires = found else return true
   (some(plain), some(up), some(down)) = (measured, pulled_up, pulled_down) else return false
-  every cell in 0..cell_count {
+  are_unused_sound(wires, cell_count) and every cell in 0..cell_count {
     if wires[cell] is :sound and wires[cell + 1] is :sound {
       held_steady(plain.millivolts[cell], up.millivolts[cell], down.millivolts[cell])
     }

@@ -142,6 +142,18 @@ test "nor does a ripple of 12 mV at any frequency" (seed: Int) {
   expect_no_difference(Ripple { millivolts: 12.0, hertz: 1000.0 * rng.float() }, edit rng)
 }
 
+test "a cell that the ripple carries across its limit doesn't cast doubt on its wires" {
+  var battery = Battery([4], 3500.0)
+  battery.cells[2].millivolts = 3650.0
+  var trial = Trial(battery, Ripple { millivolts: 50.0, hertz: each(99.0, 101.0) })
+  for _ in 0..200 {
+    may_charge = trial.scan()
+    expect trial.monitor.cells.all(cell => cell.reading is :valid(_))
+    expect may_charge == (trial.monitor.diagnose()[2] is not :overcharged)
+    expect trial.rig.battery.draining().has(2)
+  }
+}
+
 fn one_chip(voltages: [Int]) -> Battery {
   var battery = Battery([voltages.size], 0.0)
   for at, millivolts in voltages { battery.cells[at].millivolts = F64(millivolts) }

@@ -6,7 +6,7 @@ import cellchain/protocol { Bus, Command }
 import cellchain/simulator { Battery }
 import ./sites { Chemistry, Event, Level, Place, Site, small_site }
 
-// How many transfers of a scan come before a change. A scan with no faults makes about ten.
+// How many transfers of a scan come before a change. A scan with no faults makes about twelve.
 type Turn = Int where 0 <= it < 16
 type Changes = List<(Turn, Event)> where it.size <= 4
 
@@ -90,18 +90,32 @@ fn Trial.expect_all_were_off(self) {
   )
 }
 
-// The battery as it was at the latest plain conversion.
-fn Trial.measured(self) -> read Battery {
-  found = @rig.history.last_where(it => it.code == Command.measure.code) else panic("not measured")
-  found.battery
+// The battery as it was at each plain conversion, leaving out those that had to be tried again.
+fn Trial.measured(self) -> List<Battery> {
+  test_start = @rig.history.find_where(it => it.code == Command.pull_up.code) else return []
+  [@rig.history[..test_start], @rig.history[test_start..]].filter_map(
+    part => part.last_where(it => it.code == Command.measure.code).map(it => it.battery)
+  )
+}
+
+fn Battery.is_wired_to(self, cell: cellchain.Cell) -> Bool {
+  not @chips[cell.chip].wires[cell.channel..cell.channel + 2].has(:broken)
 }
 
 fn Trial.expect_true_reading(self, at: Size, millivolts: F64) {
   cell = @monitor.cells[at]
   measured = @measured()
-  expect @monitor.measured_at <= measured.time
-  if not measured.chips[cell.chip].wires[cell.channel..cell.channel + 2].has(:broken) {
-    expect (millivolts - sites.expected_reading(measured, at)).abs() < 1.0
+  expect @monitor.measured_at <= measured[0].time
+  if measured[0].is_wired_to(cell) {
+    error = (millivolts - sites.expected_reading(measured[0], at)).abs()
+    if error < 1.0 { return }
+
+    // The second conversion is only preferred where it finds the cell just across a limit.
+    limits = @rig.site.chemistry.limits
+    expect error < 26.0 and not (F64(limits.lowest) <= millivolts <= F64(limits.highest))
+    if measured[1].is_wired_to(cell) {
+      expect (millivolts - sites.expected_reading(measured[1], at)).abs() < 1.0
+    }
   } else if millivolts >= 500.0 {
     // The wire made contact again before it was tested, or its cell left it no room to swing. What
     // it held has to be close to a voltage that the cell had, if it doesn't read as dead.
@@ -110,10 +124,12 @@ fn Trial.expect_true_reading(self, at: Size, millivolts: F64) {
   }
 }
 
-// A decision is exactly right, unless a wire made contact again between the plain conversion and
-// its test. Then it's only as good as the readings, which `expect_true_reading` limits.
-fn Trial.was_fully_wired(self) -> Bool {
-  @measured().chips.all(chip => not chip.wires.has(:broken))
+// A decision is exactly right for each plain conversion that had all its wires. If neither did,
+// it's only as good as the readings, which `expect_true_reading` limits.
+fn Trial.fully_wired(self) -> List<Battery> {
+  measured = @measured()
+  expect measured.size == 2
+  measured.filter(battery => battery.chips.all(chip => not chip.wires.has(:broken)))
 }
 
 fn Trial.expect_safe_to_charge(self) {
@@ -123,17 +139,18 @@ fn Trial.expect_safe_to_charge(self) {
     }
   }
 
-  if not @was_fully_wired() { return }
   limits = @rig.site.chemistry.limits
-  for cell in @measured().cells {
-    expect F64(limits.lowest - 1) < cell.millivolts < F64(limits.highest + 1)
+  for measured in @fully_wired() {
+    for cell in measured.cells {
+      expect F64(limits.lowest - 1) < cell.millivolts < F64(limits.highest + 1)
+    }
   }
 }
 
 fn Trial.expect_safe_to_drain(self, at: Size) {
-  if not @was_fully_wired() { return }
-  measured = @measured()
-  expect measured.cells.any(other => other.millivolts < measured.cells[at].millivolts)
+  for measured in @fully_wired() {
+    expect measured.cells.any(other => other.millivolts < measured.cells[at].millivolts)
+  }
 }
 
 // A load that switches during each of two tests looks just like a loose wire.
@@ -194,16 +211,26 @@ fn draw_event(chip: Place, first_wire: Place, edit rng: random.Rng) -> Event {
   }
 }
 
+// Leaves the inputs low, as a scan does that ends with a wire test. One stays there if its wire
+// then opens.
+fn Trial.scan_and_pull_down(edit self, changes: Changes) {
+  _ = @scan(changes)
+  var request = [Command.pull_down.code, 0, 0], no_reply = [u8(0); 0]
+  protocol.seal(edit request)
+  with Bus = edit @rig.battery {
+    Bus.transfer(request, edit no_reply)
+    Bus.wait(protocol.conversion_time)
+  }
+}
+
 test "a wire that makes and breaks, at any two moments, never misleads the driver" {
   chemistry = each(Chemistry.all)
   wire = each(0..=3)
   ohms = each(u16(300), 1000, 5000)
-  for breaks in 0..10 {
-    for makes in breaks..10 {
+  for breaks in 0..12 {
+    for makes in breaks..12 {
       var trial = Trial(Site { layout: [3], chemistry, board_milliwatts: 3000 })
-
-      // The last test current leaves the input low, and it stays there if the wire then opens.
-      _ = trial.scan([(0, :loosen_wire(0, wire, ohms))])
+      trial.scan_and_pull_down([(0, :loosen_wire(0, wire, ohms))])
       _ = trial.scan([(breaks, :break_wire(0, wire)), (makes, :mend_wire(0, wire))])
       expect not trial.rig.battery.draining().has(1)
       for at, cell in trial.monitor.cells {
@@ -222,7 +249,7 @@ test "whatever resistance a flickering wire has, it moves no reading by over 25 
     wire = rng.below(top + 1)
     (before, after) = (u16(rng.below(3000)), u16(rng.below(2400)))
     var trial = Trial(Site { ..small_site, layout: [top] })
-    _ = trial.scan([(0, :loosen_wire(0, wire, before))])
+    trial.scan_and_pull_down([(0, :loosen_wire(0, wire, before))])
     _ = trial.scan([(rng.below(3), :break_wire(0, wire)), (3, :loosen_wire(0, wire, after))])
     limit = 25 + (if wire == top { after / 20 } else { 0 })
     for at, cell in trial.monitor.cells {
@@ -234,7 +261,7 @@ test "whatever resistance a flickering wire has, it moves no reading by over 25 
 
 test "a wire that's open just while it's measured doesn't hide an overcharged cell" {
   var trial = Trial(small_site)
-  _ = trial.scan([(0, :set_cell(0, 3700)), (0, :loosen_wire(0, 1, 1500))])
+  trial.scan_and_pull_down([(0, :set_cell(0, 3700)), (0, :loosen_wire(0, 1, 1500))])
   expect not trial.scan([(0, :break_wire(0, 1)), (3, :mend_wire(0, 1))])
   expect trial.rig.battery.draining() == []
   expect trial.monitor.diagnose()
@@ -243,13 +270,13 @@ test "a wire that's open just while it's measured doesn't hide an overcharged ce
 
 test "nor does one that comes back with a kilohm in it, which is too little to blame" {
   var trial = Trial(small_site)
-  _ = trial.scan([(0, :set_cell(0, 3740)), (0, :loosen_wire(0, 1, 1000))])
+  trial.scan_and_pull_down([(0, :set_cell(0, 3740)), (0, :loosen_wire(0, 1, 1000))])
   expect not trial.scan([(0, :break_wire(0, 1)), (3, :loosen_wire(0, 1, 1000))])
 }
 
 test "nor does such a wire get the lowest cell drained" {
   var trial = Trial(small_site)
-  _ = trial.scan([(0, :set_cell(2, 3500)), (0, :loosen_wire(0, 1, 1000))])
+  trial.scan_and_pull_down([(0, :set_cell(2, 3500)), (0, :loosen_wire(0, 1, 1000))])
   _ = trial.scan([(0, :break_wire(0, 1)), (3, :loosen_wire(0, 1, 1000))])
   expect not trial.rig.battery.draining().has(1)
 }
@@ -257,7 +284,7 @@ test "nor does such a wire get the lowest cell drained" {
 test "a resistor that sticks after the pause doesn't get its neighbor, the lowest cell, drained" {
   var trial = Trial(small_site)
   trial.rig.battery.cells[2].millivolts = 3500.0
-  turn = each(2..=8)
+  turn = each(2..=10)
   expect not trial.scan([(turn, :stick_resistor(2))])
   expect trial.rig.battery.draining() == [2]
 
@@ -279,7 +306,7 @@ test "a resistor that sticks doesn't get its cell blamed, even if a wire is brok
 
 test "a chip that falls silent after the measuring loses its readings, and the one on each side" {
   var trial = Trial(small_site)
-  expect not trial.scan([(8, :miss(1, :read_status, 3))])
+  expect not trial.scan([(10, :miss(1, :read_status, 3))])
   expect trial.monitor.diagnose()[2..] == [
     :good,
     :unmeasured(:not_paused),
@@ -288,4 +315,12 @@ test "a chip that falls silent after the measuring loses its readings, and the o
     :unmeasured(:no_answer),
     :unmeasured(:not_paused),
   ]
+}
+
+test "a chip that misses the second plain conversion loses its readings" {
+  var trial = Trial(small_site)
+  expect not trial.scan([(8, :miss(1, each(Command.measure, :read_cells), 3))])
+  expect trial.rig.battery.draining() == []
+  expect trial.monitor.diagnose()[3..]
+    == [:good, :unmeasured(:no_answer), :unmeasured(:no_answer), :unmeasured(:no_answer), :good]
 }
