@@ -195,6 +195,35 @@ fn Battery.set_voltages(edit self, voltages: [Int]) {
   for i, millivolts in voltages { @cells[i].millivolts = F64(millivolts) }
 }
 
+test "a broken wire doesn't get a good cell called weak" {
+  var battery = Battery([4], 3300.0)
+  battery.cells[3].millivolts = 3500.0
+  battery.chips[0].wires[2] = :broken
+  var monitor = with Bus = edit battery { scanned([4]) }
+  expect monitor.diagnose().map(it => "{it}") == [
+    "differs from the few cells that were measured: mend the other faults, and scan again",
+    "broken sense wire at its positive terminal",
+    "broken sense wire at its negative terminal",
+    "good",
+  ]
+
+  battery.chips[0].wires[2] = :sound
+  with Bus = edit battery { monitor.scan() }
+  expect monitor.diagnose() == [:good, :good, :good, :high]
+}
+
+fn first_with_wire_2_broken(voltages: [Int]) -> Diagnosis {
+  var battery = Battery([voltages.size], 0.0)
+  battery.set_voltages(voltages)
+  battery.chips[0].wires[2] = :broken
+  with Bus = edit battery { scanned([voltages.size]).diagnose()[0] }
+}
+
+test first_with_wire_2_broken {
+  [2400, 3300, 3300, 3500]       => :weak
+  [2900, 3300, 3300, 3300, 3300] => :weak
+}
+
 test "the chosen cells drain until the next scan, which isn't misled by them" {
   Bus.set_voltages([3500, 3450, 3550, 3600, 3590, 3450, 3520])
   var monitor = scanned()
