@@ -272,6 +272,7 @@ pub fn Monitor.charging(self) -> Charging uses protocol.Bus {
 pub fn Monitor.diagnose(self) -> List<Diagnosis> {
   claim diagnosis.judges_valid_readings(result, @cells)
   claim diagnosis.calls_no_bad_cell_good(result, @cells, @limits)
+  claim diagnosis.blames_no_cell_on_a_few(result, @cells, @limits)
   claim diagnosis.fits_voltages(result, @cells, @limits)
 
   diagnosis.diagnose(@cells, @limits)

@@ -52,6 +52,7 @@ fn describe_wire(wire: Wire, terminal: Str) -> Text {
 pub fn diagnose(all_cells: [Cell], limits: Limits) -> List<Diagnosis> {
   claim judges_valid_readings(result, all_cells)
   claim calls_no_bad_cell_good(result, all_cells, limits)
+  claim blames_no_cell_on_a_few(result, all_cells, limits)
   claim fits_voltages(result, all_cells, limits)
 
   typical = typical_voltage(all_cells)
@@ -101,6 +102,19 @@ pub spec fn calls_no_bad_cell_good(found: [Diagnosis], all_cells: [Cell], limits
   found.size == all_cells.size and every i in 0..all_cells.size {
     if found[i] is :good { charging.is_within_limits(all_cells[i], limits) }
   }
+}
+
+// A cell within its limits is never called weak or high unless most of the cells were measured.
+pub spec fn blames_no_cell_on_a_few(found: [Diagnosis], all_cells: [Cell], limits: Limits) -> Bool {
+  found.size == all_cells.size and every i in 0..all_cells.size {
+    if found[i] is :weak | :high and charging.is_within_limits(all_cells[i], limits) {
+      were_most_measured(all_cells)
+    }
+  }
+}
+
+spec fn were_most_measured(all_cells: [Cell]) -> Bool {
+  2 * all_cells.count(cell => cell.reading is :valid(_)) > all_cells.size
 }
 
 // Each diagnosis means what README.md's table says.
