@@ -8,9 +8,6 @@
   chip's resistors, and says little about the cells.
 - **Which chip?** SPEC.md says only that the chips are simulated. The protocol is this package's
   own, in the style of daisy-chained monitors, and matches no real part's registers.
-- **Should `weak` and `high` wait until most cells are measured?** They don't. In a four-cell battery
-  with one broken wire, 3300 mV beside 3500 is `weak`, though it's `good` once the wire is mended,
-  which strains rule 6. Withholding them would leave the agent with no verdict until a second scan.
 - **Will `Bus` be provided by a program that has other tasks?** Its operations can't sleep, so such a
   program spins for over 60 ms a scan. Letting them would change `Bus` for every provider.
 
@@ -25,6 +22,7 @@
 8. An ordinary inverter never gets a sound wire blamed.
 9. The lowest cell is never drained, and a cell outside its limits is never charged, on the word of
    one conversion with an open wire.
+10. A cell within its limits is never called weak or high unless most of the cells were measured.
 
 ## Other rules
 - Nothing is drained while any cell is under its lower limit or reads at the chips' full scale, while

@@ -10,9 +10,10 @@ import ./settings { Limits }
 pub type Diagnosis =
   | good
   | dead
-  | weak  // It's well below the typical cell.
-  | flat  // It's under its lower limit, but the typical cell isn't much better.
-  | high  // It's well above the typical cell.
+  | weak      // It's well below the typical cell.
+  | flat      // It's under its lower limit, but the typical cell isn't much better.
+  | high      // It's well above the typical cell.
+  | doubtful  // It's within its limits, and would be weak or high, but too few cells were measured.
   | overcharged
   | unmeasured(Fault)
 
@@ -24,6 +25,8 @@ Diagnosis is Shown {
       :weak => "weak cell: replace it if balancing doesn't bring it level"
       :flat => "run flat, with the rest of the battery: it needs a supervised recharge"
       :high => "ahead of the other cells: suspect it if it also runs down first"
+      :doubtful =>
+        "differs from the few cells that were measured: mend the other faults, and scan again"
       :overcharged => "overcharged: check that the charger has stopped"
       :unmeasured(fault) => describe_fault(fault)
     }
@@ -56,7 +59,9 @@ pub fn diagnose(all_cells: [Cell], limits: Limits) -> List<Diagnosis> {
   claim fits_voltages(result, all_cells, limits)
 
   typical = typical_voltage(all_cells)
-  all_cells.map(cell => diagnose_cell(cell.reading, typical, limits))
+  measured = all_cells.count(cell => cell.reading is :valid(_))
+  are_few_measured = measured <= all_cells.size / 2
+  all_cells.map(cell => diagnose_cell(cell.reading, typical, are_few_measured, limits))
 }
 
 // The median of the living cells, or the higher of the middle two. It's none if there are none.
@@ -75,14 +80,29 @@ fn typical_voltage(all_cells: [Cell]) -> Millivolts? {
   try voltages.get(voltages.size / 2)
 }
 
-fn diagnose_cell(reading: Reading, typical: Millivolts?, limits: Limits) -> Diagnosis {
+fn diagnose_cell(
+  reading: Reading,
+  typical: Millivolts?,
+  are_few_measured: Bool,
+  limits: Limits,
+) -> Diagnosis {
   match reading {
     :invalid(fault) => :unmeasured(fault)
     :valid(it) if it < dead_below => :dead
     :valid(it) if it > limits.highest => :overcharged
-    :valid(it) if typical is some(middle) and middle - it > limits.tolerance => :weak
+    :valid(it) if typical is some(middle) and middle - it > limits.tolerance => if are_few_measured
+        and it >= limits.lowest {
+      :doubtful
+    } else {
+      :weak
+    }
     :valid(it) if it < limits.lowest => :flat
-    :valid(it) if typical is some(middle) and it - middle > limits.tolerance => :high
+    :valid(it)
+      if typical is some(middle) and it - middle > limits.tolerance => if are_few_measured {
+        :doubtful
+      } else {
+        :high
+      }
     :valid(_) => :good
   }
 }
@@ -122,6 +142,7 @@ pub spec fn fits_voltages(found: [Diagnosis], all_cells: [Cell], limits: Limits)
   found.size == all_cells.size and every i in 0..all_cells.size {
     if all_cells[i].reading is :valid(millivolts) {
       fits_voltage(found[i], millivolts, median(all_cells), limits)
+        and (found[i] is not :doubtful or not were_most_measured(all_cells))
     }
   }
 }
@@ -134,6 +155,7 @@ spec fn fits_voltage(found: Diagnosis, millivolts: Int, middle: Int, limits: Lim
     :good => is_within_limits and -limits.tolerance <= lead <= limits.tolerance
     :weak => is_ordinary and lead < -limits.tolerance
     :high => is_within_limits and lead > limits.tolerance
+    :doubtful => is_within_limits and (lead < -limits.tolerance or lead > limits.tolerance)
     :dead => millivolts < dead_below
     :flat => is_ordinary and millivolts < limits.lowest and lead >= -limits.tolerance
     :overcharged => millivolts >= dead_below and millivolts > limits.highest

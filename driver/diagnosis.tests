@@ -1,7 +1,12 @@
-fn of_voltages(voltages: [Millivolts]) -> List<Diagnosis> {
+// Returns the diagnoses of just the cells that were measured.
+fn beside_unmeasured(voltages: [Millivolts], unmeasured: Size) -> List<Diagnosis> {
   all_cells = voltages.map(it => Cell { chip: 0, channel: 0, reading: :valid(it) })
-  diagnose(all_cells, Limits { lowest: 2500, highest: 3650, drain_above: 3400 })
+    + List.filled(unmeasured, Cell { chip: 0, channel: 0, reading: :invalid(:no_answer) })
+  found = diagnose(all_cells, Limits { lowest: 2500, highest: 3650, drain_above: 3400 })
+  found[..voltages.size]
 }
+
+fn of_voltages(voltages: [Millivolts]) -> List<Diagnosis> { beside_unmeasured(voltages, 0) }
 
 test of_voltages {
   [3300]                   => [:good]
@@ -15,6 +20,17 @@ test of_voltages {
   [499, 500, 3300, 3300]   => [:dead, :weak, :good, :good]
   [0, 0, 0, 3300]          => [:dead, :dead, :dead, :good]
   [0]                      => [:dead]
+}
+
+test beside_unmeasured {
+  [3149, 3300, 3451], 2 => [:weak, :good, :high]
+  [3149, 3300, 3451], 3 => [:doubtful, :good, :doubtful]
+  [3150, 3300, 3450], 3 => [:good, :good, :good]
+  [2500, 3300, 3650], 9 => [:doubtful, :good, :doubtful]
+  [2499, 3300, 3651], 9 => [:weak, :good, :overcharged]
+  [2400, 2450], 2       => [:flat, :flat]
+  [0, 3000, 3300], 2    => [:dead, :weak, :good]
+  [0, 3000, 3300], 3    => [:dead, :doubtful, :good]
 }
 
 fn wire_advice(negative: Wire, positive: Wire) -> Text {
@@ -36,6 +52,7 @@ test "each diagnosis is worded as what it is" {
   expect advice(:weak).starts_with("weak cell")
   expect advice(:flat).starts_with("run flat")
   expect advice(:high).starts_with("ahead of the other cells")
+  expect advice(:doubtful).starts_with("differs from the few cells")
   expect advice(:overcharged).starts_with("overcharged")
   expect advice(:unmeasured(:not_scanned)) == "not measured yet"
   expect advice(:unmeasured(:no_answer)).contains("data cable")
