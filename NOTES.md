@@ -1,15 +1,7 @@
 # Notes
 
 ## Open questions about the spec
-- **Should a cell under its lower limit stop charging?** SPEC.md says that every cell has to be
-  within its limits, so it does. A battery that has been run down that far won't recover from the
-  panels, and needs an agent. Set the inverter to cut off well above that limit.
-- **Do a cell's limits include temperature?** Here they're voltages. The only sensor is beside each
-  chip's resistors, and says little about the cells.
-- **Which chip?** SPEC.md says only that the chips are simulated. The protocol is this package's
-  own, in the style of daisy-chained monitors, and matches no real part's registers.
-- **Will `Bus` be provided by a program that has other tasks?** Its operations can't sleep, so such a
-  program spins for over 60 ms a scan. Letting them would change `Bus` for every provider.
+None.
 
 ## Rules that must always hold
 1. The lowest cell is never drained.
@@ -25,6 +17,8 @@
 10. A cell within its limits is never called weak or high unless most of the cells were measured.
 
 ## Other rules
+- A cell's limits are voltages. One under its lower limit stops charging, so a battery that has been
+  run down that far needs an agent.
 - Nothing is drained while any cell is under its lower limit or reads at the chips' full scale, while
   the chain has unlisted cells, or from readings that are no longer fresh.
 - Only a cell above `drain_above` is drained. A tie goes to the cell nearer the negative end.
