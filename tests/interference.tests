@@ -13,7 +13,16 @@ data Ripple { millivolts: F64 = 0.0, hertz: F64 = 100.0 }
 data Flicker { chip: Size = 0, wire: Size, conversion: Size }
 
 // The battery holds each cell's mean voltage. The ripple is added while the chips hear a request.
-type Rig { battery: Battery, ripple: Ripple, flicker: Flicker? = none, conversions: Int = 0 }
+type Rig {
+  battery: Battery,
+  ripple: Ripple,
+  flicker: Flicker? = none,
+  conversions: Int = 0,
+
+  // Each wait may end this much too late.
+  lateness: Duration = 0s,
+  rng: random.Rng,
+}
 
 Rig is Bus {
   fn transfer(edit self, request: [u8], edit reply: [u8]) {
@@ -32,25 +41,25 @@ Rig is Bus {
     for edit cell in @battery.cells { cell.millivolts -= lift }
   }
 
-  fn wait(edit self, time: Duration) { @battery.pass_time(time) }
+  fn wait(edit self, time: Duration) { @battery.pass_time(time + @lateness * @rng.below(2)) }
   fn now(self) -> Duration { @battery.time }
 }
 
-type Trial { rig: Rig, monitor: Monitor, rng: random.Rng }
+type Trial { rig: Rig, monitor: Monitor }
 
 fn Trial.new(take battery: Battery, ripple: Ripple = Ripple {}, seed: Int = 0) -> Trial {
   layout = battery.chips.map(chip => CellCount(chip.wires.size - 1))
   heat = cellchain.Heat { resistor_ohms: 33, board_milliwatts: 1300 }
-  var rig = Rig { battery, ripple }
+  var rig = Rig { battery, ripple, rng: random.new(seed) }
   monitor = with Bus = edit rig { Monitor(layout, cellchain.lifepo4, heat) }
-  Trial { rig, monitor, rng: random.new(seed) }
+  Trial { rig, monitor }
 }
 
 // Scans after about a second, at any phase, and returns whether charging is allowed.
 fn Trial.scan(edit self, flicker: Flicker? = none) -> Bool {
   @rig.flicker = flicker
   @rig.conversions = 0
-  @rig.battery.pass_time(1s + 1us * @rng.below(20_000))
+  @rig.battery.pass_time(1s + 1us * @rig.rng.below(20_000))
   with Bus = edit @rig {
     @monitor.scan()
     @monitor.charging() is :allowed_until(_)
@@ -120,6 +129,7 @@ fn expect_no_difference(ripple: Ripple, edit rng: random.Rng) {
   }
 
   var quiet = Trial(battery), rippled = Trial(battery, ripple, seed: rng.below(1_000_000))
+  if rng.chance(0.5) { rippled.rig.lateness = 300us }
   for _ in 0..3 {
     expect rippled.scan() == quiet.scan()
     expect rippled.monitor.diagnose() == quiet.monitor.diagnose()
