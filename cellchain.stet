@@ -384,13 +384,7 @@ fn Monitor.measure_again(edit self) {
   }
 
   @link.convert(:measure, edit @second_samples[..])
-  for at, edit cell in @cells {
-    invariant every done in @cells[..at] {
-      is_confirmed(done, @samples, @second_samples, @tester, @limits)
-    }
-
-    invariant every later in @cells[at..] { is_well_founded(later, @samples, @tester) }
-
+  for edit cell in @cells {
     :valid(first) = cell.reading else continue
     cell.reading = match @second_samples[cell.chip] {
       none => :invalid(:no_answer)

@@ -157,7 +157,10 @@ pub fn Link.convert(edit self, command: Command, edit samples: [Sample?]) {
       if found is some(sample) { replies.has_sample(reply, at, sample) }
     }
 
-  for _ in 0..max_attempts {
+  for attempt in 0..max_attempts {
+    // Each attempt is a command, and a request for its results.
+    invariant Bus.transfer.calls.size == 2 * attempt
+
     @wait_for_same_phase()
     send(command)
     Bus.wait(protocol.conversion_time)
@@ -189,8 +192,6 @@ fn Link.read_cells(edit self, edit samples: [Sample?]) -> Bool {
   Bus.transfer(frame(:read_cells), edit @buffer[..])
   var is_complete = true
   for at in 0..samples.size {
-    invariant @chips[at..] == (old @chips)[at..]
-
     samples[at] = @chips[at].accept(@buffer[at * size..at * size + size])
     if samples[at] is none and @chips[at].conducting is not none { is_complete = false }
   }
