@@ -90,21 +90,17 @@ fn diagnose_cell(
     :invalid(fault) => :unmeasured(fault)
     :valid(it) if it < dead_below => :dead
     :valid(it) if it > limits.highest => :overcharged
-    :valid(it) if typical is some(middle) and middle - it > limits.tolerance => if are_few_measured
-        and it >= limits.lowest {
+    :valid(it) if are_few_measured and it >= limits.lowest and stands_out(it, typical, limits) =>
       :doubtful
-    } else {
-      :weak
-    }
+    :valid(it) if typical is some(middle) and middle - it > limits.tolerance => :weak
     :valid(it) if it < limits.lowest => :flat
-    :valid(it)
-      if typical is some(middle) and it - middle > limits.tolerance => if are_few_measured {
-        :doubtful
-      } else {
-        :high
-      }
+    :valid(it) if typical is some(middle) and it - middle > limits.tolerance => :high
     :valid(_) => :good
   }
+}
+
+fn stands_out(millivolts: Millivolts, typical: Millivolts?, limits: Limits) -> Bool {
+  typical is some(middle) and (millivolts - middle).abs() > limits.tolerance
 }
 
 // A cell is judged exactly when it has a valid reading. Otherwise the agent is told the fault.
