@@ -1,7 +1,10 @@
 # Notes
 
 ## Open questions about the spec
-None.
+- Should a cell lose its mark when its chip is silent? The ticket says only that it does when a scan
+  names its resistor as stuck, and that's what the driver does. So if a resistor sticks and is freed
+  with no scan able to name it, as behind a cut cable, its cell can be called worn, like one that
+  leaks. Dropping the mark would stop that, but a cable that fails each night would hide worn cells.
 
 ## Rules that must always hold
 1. The lowest cell is never drained.
@@ -15,6 +18,13 @@ None.
 9. The lowest cell is never drained, and a cell outside its limits is never charged, on the word of
    one conversion with an open wire.
 10. A cell within its limits is never called weak or high unless most of the cells were measured.
+11. A cell is never called worn for charge that balancing took from it, or on the word of one
+    conversion with an open wire.
+12. Only a reported repair or loading a saved record takes an entry out of the service record, or
+    lowers its numbers.
+13. A saved record loads back the same, and never makes a reading valid.
+14. The record changes no reading, no choice of what to drain, no answer about charging, and nothing
+    on the bus. Its memory doesn't grow with time.
 
 ## Other rules
 - A cell's limits are voltages. One under its lower limit stops charging, so a battery that has been
@@ -43,3 +53,10 @@ None.
   until the wire is mended.
 - Once a chip has answered from beyond the listed ones, or an unused channel has read over 500 mV,
   charging is refused until a new Monitor is made.
+- A scan marks no cell, and finds none worn, if either plain conversion has a cell under 500 mV.
+  Unlisted cells, and readings that are too old to charge on, don't stop it.
+- Reporting a repair that has no entry is accepted. For a cell, it still removes every mark.
+- The wires at the top of one chip and the bottom of the next have an entry each, and each names only
+  the terminal of its own chip's cell.
+- Loading a record leaves the monitor's own readings as they are. It only has to match the layout, so
+  one that was saved under other limits loads.
