@@ -1,70 +1,10 @@
 // Runs the driver on a battery that's feeding an inverter, or has a wire that opens for an instant.
 
-import cellchain { Diagnosis, Monitor, Reading }
-import math { tau }
+import cellchain { Diagnosis, Reading }
 import random
-import cellchain/protocol { Bus, CellCount, Command }
+import cellchain/protocol { CellCount, Command }
 import cellchain/simulator { Battery }
-
-// A sine wave on every cell, which reaches this many millivolts either way.
-data Ripple { millivolts: F64 = 0.0, hertz: F64 = 100.0 }
-
-// A wire is open for just one of a scan's conversions, which are counted from 0.
-data Flicker { chip: Size = 0, wire: Size, conversion: Size }
-
-// The battery holds each cell's mean voltage. The ripple is added while the chips hear a request.
-type Rig {
-  battery: Battery,
-  ripple: Ripple,
-  flicker: Flicker? = none,
-  conversions: Int = 0,
-
-  // Each wait may end this much too late.
-  lateness: Duration = 0s,
-  rng: random.Rng,
-}
-
-Rig is Bus {
-  fn transfer(edit self, request: [u8], edit reply: [u8]) {
-    lift = @ripple.millivolts * (tau * @ripple.hertz * @battery.time.float_seconds()).sin()
-    for edit cell in @battery.cells { cell.millivolts += lift }
-    converts = [Command.measure, :pull_up, :pull_down].any(command => command.code == request[0])
-    if converts and @flicker is some(flicker) and flicker.conversion == @conversions {
-      wire = replace(edit @battery.chips[flicker.chip].wires[flicker.wire], :broken)
-      with Bus = edit @battery { Bus.transfer(request, edit reply) }
-      @battery.chips[flicker.chip].wires[flicker.wire] = wire
-    } else {
-      with Bus = edit @battery { Bus.transfer(request, edit reply) }
-    }
-
-    @conversions += Int(converts)
-    for edit cell in @battery.cells { cell.millivolts -= lift }
-  }
-
-  fn wait(edit self, time: Duration) { @battery.pass_time(time + @lateness * @rng.below(2)) }
-  fn now(self) -> Duration { @battery.time }
-}
-
-type Trial { rig: Rig, monitor: Monitor }
-
-fn Trial.new(take battery: Battery, ripple: Ripple = Ripple {}, seed: Int = 0) -> Trial {
-  layout = battery.chips.map(chip => CellCount(chip.wires.size - 1))
-  heat = cellchain.Heat { resistor_ohms: 33, board_milliwatts: 1300 }
-  var rig = Rig { battery, ripple, rng: random.new(seed) }
-  monitor = with Bus = edit rig { Monitor(layout, cellchain.lifepo4, heat) }
-  Trial { rig, monitor }
-}
-
-// Scans after about a second, at any phase, and returns whether charging is allowed.
-fn Trial.scan(edit self, flicker: Flicker? = none) -> Bool {
-  @rig.flicker = flicker
-  @rig.conversions = 0
-  @rig.battery.pass_time(1s + 1us * @rig.rng.below(20_000))
-  with Bus = edit @rig {
-    @monitor.scan()
-    @monitor.charging() is :allowed_until(_)
-  }
-}
+import ./trials { Flicker, Ripple, Trial }
 
 fn good(count: Size) -> List<Diagnosis> { List.filled(count, :good) }
 
