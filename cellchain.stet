@@ -10,8 +10,10 @@ import ./driver/cells
 import ./driver/charging
 import ./driver/diagnosis
 import ./driver/link { Link, Pause, Sample }
+import ./driver/record
 import ./driver/settings
 import ./driver/switches
+import ./driver/wear { WearTracker }
 import ./driver/wires { WireTester }
 import ./protocol { Bus, CellCount, Millivolts }
 
@@ -20,12 +22,15 @@ pub type Channel = cells.Channel
 pub type Charging = charging.Charging
 pub type Diagnosis = diagnosis.Diagnosis
 pub type Fault = cells.Fault
+pub type Gap = wear.Gap
 pub type Heat = settings.Heat
 pub type Limits = settings.Limits
 pub type Reading = cells.Reading
 pub type Refusal = charging.Refusal
+pub type ServiceRecord = record.ServiceRecord
 pub type Timing = settings.Timing
 pub type Wire = cells.Wire
+pub type WornCell = record.WornCell
 
 // Typical limits for two chemistries. A cell's data sheet has the last word.
 pub const lifepo4: Limits = Limits { lowest: 2500, highest: 3650, drain_above: 3400 }
@@ -62,6 +67,9 @@ pub unique type Monitor {
   tester: WireTester,
   planner: Planner,
 
+  // The service record is made from these. No reading, and no choice to drain or charge, uses them.
+  wear: WearTracker,
+
   // By this time, the chips' own timers have turned off every resistor that was turned on.
   quiet_at: Duration,
 }
@@ -70,6 +78,7 @@ pub unique type Monitor {
     samples.size == tester.chip_count,
     samples.size == planner.heat_left.size,
     cells.size == planner.ranks.size,
+    cells.size == wear.marks.size,
     every cell in cells { cell.chip < samples.size }
   // No cell is left out, and neighbors in the battery are neighbors in the list.
   claim cells.is_in_chain_order(@cells, @link.cells_per_chip)
@@ -112,6 +121,7 @@ pub fn Monitor.new(
 
   Monitor {
     planner: Planner(all_cells.size, cells_per_chip.size),
+    wear: WearTracker(all_cells.size),
     cells: all_cells,
     limits,
     heat,
@@ -128,7 +138,7 @@ pub fn Monitor.new(
 
 // Pauses the draining, reads every cell, tests every wire, and starts draining the fullest cells.
 // They drain until the next scan, or for `protocol.drain_timeout` at most. No reading is kept
-// from an earlier scan.
+// from an earlier scan. What it finds is added to the service record.
 pub fn Monitor.scan(edit self) uses protocol.Bus {
   // Nothing is measured until the resistors are known to be off, and have been for the settling
   // time.
@@ -219,6 +229,11 @@ pub fn Monitor.scan(edit self) uses protocol.Bus {
   // of six transfers each, three tries at confirming the pause, and one write.
   claim Bus.transfer.calls.size <= 40
 
+  @read_and_balance()
+  @wear.note_scan(@cells, @samples, @second_samples, @limits)
+}
+
+fn Monitor.read_and_balance(edit self) {
   for edit cell in @cells { cell.is_draining = false }
   has_timed_out = Bus.now() >= @quiet_at
   pause = @link.pause()
@@ -276,6 +291,11 @@ pub fn Monitor.diagnose(self) -> List<Diagnosis> {
   claim diagnosis.fits_voltages(result, @cells, @limits)
 
   diagnosis.diagnose(@cells, @limits)
+}
+
+// Returns what the scans have found so far. It sends nothing on the bus.
+pub fn Monitor.service_record(self) -> ServiceRecord {
+  ServiceRecord { worn_cells: record.list_worn_cells(@wear.gaps) }
 }
 
 // If the clock has gone back, nothing is known about the readings' age.

@@ -72,8 +72,8 @@ pub fn Planner.choose(
     at = rank & ((1 << place_bits) - 1)
     cell = all_cells.get(at) else panic("a rank holds a cell's place")
     if voltage(cell) <= threshold { break }
-    if voltage_in(samples, cell) <= first_lowest + limits.margin { continue }
-    if voltage_in(second_samples, cell) <= second_lowest + limits.margin { continue }
+    if link.voltage_in(samples, cell) <= first_lowest + limits.margin { continue }
+    if link.voltage_in(second_samples, cell) <= second_lowest + limits.margin { continue }
     if is_draining(all_cells, at - 1) or is_draining(all_cells, at + 1) { continue }
 
     // The charger may lift the cell to its limit before the next scan.
@@ -112,15 +112,8 @@ fn lowest_in(samples: [Sample?], all_cells: [Cell]) -> Millivolts {
   claim result == full_scale or all_cells.any(cell => link.voltage_of(cell, samples) == result)
 
   var lowest: Millivolts = full_scale
-  for cell in all_cells { lowest = min(lowest, voltage_in(samples, cell)) }
+  for cell in all_cells { lowest = min(lowest, link.voltage_in(samples, cell)) }
   lowest
-}
-
-fn voltage_in(samples: [Sample?], cell: Cell) -> Millivolts {
-  require cell.chip < samples.size
-
-  sample = samples[cell.chip] else panic("a valid reading's chip answered both conversions")
-  sample.millivolts[cell.channel]
 }
 
 fn is_draining(all_cells: [Cell], at: Int) -> Bool {

@@ -21,6 +21,14 @@ pub spec fn voltage_of(cell: Cell, samples: [Sample?]) -> Millivolts? {
   if samples.get(cell.chip) is some(some(sample)) { sample.millivolts[cell.channel] } else { none }
 }
 
+// What a plain conversion found for a cell, once every cell has a valid reading.
+pub fn voltage_in(samples: [Sample?], cell: Cell) -> Millivolts {
+  require cell.chip < samples.size
+
+  sample = samples[cell.chip] else panic("a valid reading's chip answered both conversions")
+  sample.millivolts[cell.channel]
+}
+
 // What the latest pause found out about the resistors.
 pub type Pause = all_off | some_on | unconfirmed
 

@@ -65,3 +65,25 @@ pub fn Trial.scan(edit self, flicker: Flicker? = none) -> Bool {
     @monitor.charging() is :allowed_until(_)
   }
 }
+
+pub fn Trial.scan_at(edit self, voltages: [Int], flicker: Flicker? = none) {
+  for at, millivolts in voltages { @rig.battery.cells[at].millivolts = F64(millivolts) }
+  _ = @scan(flicker)
+}
+
+// Makes a battery of one chip, and scans it at each list of voltages in turn.
+pub fn after_scans(scans: [List<Int>]) -> Trial {
+  var trial = Trial(Battery([scans[0].size], 0.0))
+  for voltages in scans { trial.scan_at(voltages) }
+  trial
+}
+
+// Cell 2 is worn, with a gap of 151 mV.
+pub fn with_worn_cell() -> Trial {
+  after_scans([[3500, 3500, 3485, 3500], [3400, 3400, 3249, 3400]])
+}
+
+// Each worn cell, with its gap.
+pub fn Trial.worn(self) -> List<(Int, Int)> {
+  @monitor.service_record().worn_cells.map(it => (it.cell, it.gap))
+}

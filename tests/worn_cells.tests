@@ -1,0 +1,107 @@
+// Charges batteries and runs them down, to see which cells the service record calls worn.
+
+import cellchain
+import cellchain/simulator { Battery }
+import ./trials { Flicker, Ripple, Trial, after_scans, with_worn_cell }
+
+// At 10 A, this moves a cell of 50 Ah by 300 mV. It returns whether charging is then allowed.
+fn Trial.run_for_90_minutes(edit self, amps: F64) -> Bool {
+  @rig.battery.charging_amps = amps
+  end = @rig.battery.time + 90m
+  while @rig.battery.time < end - 1s { _ = @scan() }
+  @scan()
+}
+
+fn Trial.is_near(self, voltages: [Int]) -> Bool {
+  every at, cell in @rig.battery.cells { (cell.millivolts - F64(voltages[at])).abs() < 2.0 }
+}
+
+test "a cell with 60% of its capacity is found worn, and stays so when it's charged again" {
+  var battery = Battery([4], 3500.0)
+  battery.cells[2].amp_hours = 30.0
+  var trial = Trial(battery, Ripple { millivolts: each(0.0, 50.0) })
+  _ = trial.run_for_90_minutes(amps: -10.0)
+  expect trial.is_near([3200, 3200, 3000, 3200])
+  expect trial.worn() is [(2, 198..=202)]
+  expect trial.run_for_90_minutes(amps: 10.0)
+  expect trial.is_near([3500, 3500, 3500, 3500])
+  expect trial.worn() is [(2, 198..=202)]
+}
+
+test "a cell that only started lower isn't" {
+  var battery = Battery([4], 3500.0)
+  battery.cells[2].millivolts = 3300.0
+  var trial = Trial(battery, Ripple { millivolts: each(0.0, 50.0) })
+  _ = trial.run_for_90_minutes(amps: -10.0)
+  expect trial.is_near([3200, 3200, 3000, 3200])
+  expect trial.monitor.service_record() == cellchain.ServiceRecord {}
+}
+
+fn worn_after(charged: List<Int>, run_down: List<Int>) -> List<(Int, Int)> {
+  after_scans([charged, run_down]).worn()
+}
+
+test worn_after {
+  [3500, 3500, 3485, 3500], [3400, 3400, 3249, 3400] => [(2, 151)]
+  [3401, 3401, 3401, 3401], [3400, 3400, 3249, 3400] => [(2, 151)]
+  [3500, 3500, 3484, 3500], [3400, 3400, 3249, 3400] => []
+  [3400, 3400, 3400, 3400], [3400, 3400, 3249, 3400] => []
+  [3500, 3500, 3485, 3500], [3401, 3401, 3249, 3401] => []
+  [3500, 3500, 3485, 3500], [3400, 3400, 3250, 3400] => []
+  [3500, 3500, 3600, 3500], [3300, 3300, 3100, 3300] => [(2, 200)]
+  [3500, 3500, 3500, 3500], [3100, 3300, 3300, 500]  => [(0, 200), (3, 2800)]
+  [3500, 3500, 3500, 3500], [3100, 3300, 3300, 499]  => []
+  [3500, 3500, 3500, 499], [3100, 3300, 3300, 3300]  => []
+  [3500], [2600]                                     => []
+}
+
+test "the record keeps a cell's largest gap" {
+  var trial = with_worn_cell()
+  for millivolts in [3100, 3200] {
+    trial.scan_at([3400, 3400, millivolts, 3400])
+    expect trial.worn() == [(2, 300)]
+  }
+
+  expect "{trial.monitor.service_record().worn_cells[0]}"
+    == "cell 2 is worn: it ran down to 300 mV below the median cell"
+}
+
+test "a cell that was drained while it was below the others isn't worn" {
+  var trial = after_scans([[3600, 3600, 3600, 3600, 3600], [3600, 3600, 3600, 3420, 3500]])
+  expect trial.rig.battery.draining() == [0, 2, 4]
+  trial.scan_at([3300, 3300, 3300, 3100, 3100])
+  expect trial.worn() == [(3, 200)]
+}
+
+test "nor is one whose resistor was stuck" {
+  var trial = after_scans([[3500, 3500, 3500, 3500]])
+  trial.rig.battery.cells[1].is_resistor_stuck = true
+  _ = trial.scan()
+  expect trial.monitor.diagnose()[1] == :unmeasured(:stuck_resistor)
+  trial.rig.battery.cells[1].is_resistor_stuck = false
+  trial.scan_at([3300, 3100, 3300, 3300])
+  expect trial.worn() == [] and trial.monitor.diagnose()[1] == :weak
+}
+
+test "no cell is found worn while a wire is broken, but the marks are kept" {
+  var trial = after_scans([[3500, 3500, 3500, 3500]])
+  trial.rig.battery.chips[0].wires[0] = :broken
+  trial.scan_at([3300, 3300, 3300, 3100])
+  expect trial.worn() == [] and trial.monitor.diagnose()[3] == :weak
+  trial.rig.battery.chips[0].wires[0] = :sound
+  _ = trial.scan()
+  expect trial.worn() == [(3, 200)]
+}
+
+test "a wire that's open for one conversion doesn't get a cell called worn" {
+  var trial = after_scans([[3500, 3500, 3500, 3500]])
+  trial.rig.battery.chips[0].wires[4] = :loose(400.0)
+  trial.rig.battery.chips[0].wires[0] = :broken
+  trial.scan_at([3300, 3300, 3300, 3170])
+  trial.rig.battery.chips[0].wires[0] = :sound
+  _ = trial.scan(Flicker { wire: 4, conversion: 0 })
+  expect trial.monitor.cells[3].reading == :valid(3130)
+  expect trial.worn() == [] and trial.monitor.diagnose()[3] == :weak
+  _ = trial.scan(Flicker { wire: 4, conversion: 3 })
+  expect trial.worn() == [] and trial.monitor.diagnose()[3] == :good
+}
