@@ -283,14 +283,15 @@ pub fn Monitor.charging(self) -> Charging uses protocol.Bus {
   :allowed_until(@measured_at + @timing.max_age)
 }
 
-// Returns a diagnosis for each cell, as of the latest scan.
+// Returns a diagnosis for each cell, as of the latest scan and the service record.
 pub fn Monitor.diagnose(self) -> List<Diagnosis> {
   claim diagnosis.judges_valid_readings(result, @cells)
   claim diagnosis.calls_no_bad_cell_good(result, @cells, @limits)
   claim diagnosis.blames_no_cell_on_a_few(result, @cells, @limits)
   claim diagnosis.fits_voltages(result, @cells, @limits)
+  claim diagnosis.fits_record(result, @wear.gaps)
 
-  diagnosis.diagnose(@cells, @limits)
+  diagnosis.diagnose(@cells, @wear.gaps, @limits)
 }
 
 // Returns what the scans have found so far. It sends nothing on the bus.

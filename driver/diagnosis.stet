@@ -6,6 +6,7 @@ import ../protocol { Millivolts }
 import ./cells { Cell, Fault, Reading, Wire, dead_below }
 import ./charging
 import ./settings { Limits }
+import ./wear { Gap }
 
 pub type Diagnosis =
   | good
@@ -14,6 +15,7 @@ pub type Diagnosis =
   | flat      // It's under its lower limit, but the typical cell isn't much better.
   | high      // It's well above the typical cell.
   | doubtful  // It's within its limits, and would be weak or high, but too few cells were measured.
+  | worn      // The service record lists it, and it would be good, weak, high or doubtful.
   | overcharged
   | unmeasured(Fault)
 
@@ -27,6 +29,7 @@ Diagnosis is Shown {
       :high => "ahead of the other cells: suspect it if it also runs down first"
       :doubtful =>
         "differs from the few cells that were measured: mend the other faults, and scan again"
+      :worn => "worn cell: it ran down well before the others, so replace it"
       :overcharged => "overcharged: check that the charger has stopped"
       :unmeasured(fault) => describe_fault(fault)
     }
@@ -52,16 +55,21 @@ fn describe_wire(wire: Wire, terminal: Str) -> Text {
   "{wire.name} sense wire at its {terminal} terminal"
 }
 
-pub fn diagnose(all_cells: [Cell], limits: Limits) -> List<Diagnosis> {
+pub fn diagnose(all_cells: [Cell], gaps: [Gap?], limits: Limits) -> List<Diagnosis> {
+  require gaps.size == all_cells.size
   claim judges_valid_readings(result, all_cells)
   claim calls_no_bad_cell_good(result, all_cells, limits)
   claim blames_no_cell_on_a_few(result, all_cells, limits)
   claim fits_voltages(result, all_cells, limits)
+  claim fits_record(result, gaps)
 
   typical = typical_voltage(all_cells)
   measured = all_cells.count(cell => cell.reading is :valid(_))
   are_few_measured = measured <= all_cells.size / 2
-  all_cells.map(cell => diagnose_cell(cell.reading, typical, are_few_measured, limits))
+  List.filled_by(all_cells.size, at => {
+    found = diagnose_cell(all_cells[at].reading, typical, are_few_measured, limits)
+    if gaps[at] is not none and found is :good | :weak | :high | :doubtful { :worn } else { found }
+  })
 }
 
 // The median of the living cells, or the higher of the middle two. It's none if there are none.
@@ -152,10 +160,22 @@ spec fn fits_voltage(found: Diagnosis, millivolts: Int, middle: Int, limits: Lim
     :weak => is_ordinary and lead < -limits.tolerance
     :high => is_within_limits and lead > limits.tolerance
     :doubtful => is_within_limits and (lead < -limits.tolerance or lead > limits.tolerance)
+    :worn => is_within_limits or (is_ordinary and lead < -limits.tolerance)
     :dead => millivolts < dead_below
     :flat => is_ordinary and millivolts < limits.lowest and lead >= -limits.tolerance
     :overcharged => millivolts >= dead_below and millivolts > limits.highest
     :unmeasured(_) => false
+  }
+}
+
+// Only a cell in the service record is called worn, and no milder word is used for one that is.
+pub spec fn fits_record(found: [Diagnosis], gaps: [Gap?]) -> Bool {
+  found.size == gaps.size and every i in 0..gaps.size {
+    if gaps[i] is none {
+      found[i] is not :worn
+    } else {
+      found[i] is :worn | :dead | :flat | :overcharged | :unmeasured(_)
+    }
   }
 }
 

@@ -1,8 +1,13 @@
 // Returns the diagnoses of just the cells that were measured.
-fn beside_unmeasured(voltages: [Millivolts], unmeasured: Size) -> List<Diagnosis> {
+fn beside_unmeasured(
+  voltages: [Millivolts],
+  unmeasured: Size,
+  gap: Gap? = none,
+) -> List<Diagnosis> {
   all_cells = voltages.map(it => Cell { chip: 0, channel: 0, reading: :valid(it) })
     + List.filled(unmeasured, Cell { chip: 0, channel: 0, reading: :invalid(:no_answer) })
-  found = diagnose(all_cells, Limits { lowest: 2500, highest: 3650, drain_above: 3400 })
+  gaps = List.filled(all_cells.size, gap)
+  found = diagnose(all_cells, gaps, Limits { lowest: 2500, highest: 3650, drain_above: 3400 })
   found[..voltages.size]
 }
 
@@ -33,6 +38,17 @@ test beside_unmeasured {
   [0, 3000, 3300], 3    => [:dead, :doubtful, :good]
 }
 
+fn when_worn(voltages: [Millivolts], unmeasured: Size) -> List<Diagnosis> {
+  beside_unmeasured(voltages, unmeasured, gap: 200)
+}
+
+test when_worn {
+  [3149, 3300, 3451], 0 => [:worn, :worn, :worn]
+  [3149, 3300, 3451], 3 => [:worn, :worn, :worn]
+  [2400, 1500, 2400], 0 => [:flat, :worn, :flat]
+  [499, 3300, 3651], 0  => [:dead, :worn, :overcharged]
+}
+
 fn wire_advice(negative: Wire, positive: Wire) -> Text {
   "{Diagnosis.unmeasured(:bad_wire(negative, positive))}"
 }
@@ -53,6 +69,7 @@ test "each diagnosis is worded as what it is" {
   expect advice(:flat).starts_with("run flat")
   expect advice(:high).starts_with("ahead of the other cells")
   expect advice(:doubtful).starts_with("differs from the few cells")
+  expect advice(:worn) == "worn cell: it ran down well before the others, so replace it"
   expect advice(:overcharged).starts_with("overcharged")
   expect advice(:unmeasured(:not_scanned)) == "not measured yet"
   expect advice(:unmeasured(:no_answer)).contains("data cable")

@@ -1,6 +1,6 @@
 // Charges batteries and runs them down, to see which cells the service record calls worn.
 
-import cellchain
+import cellchain { Diagnosis, ServiceRecord }
 import cellchain/simulator { Battery }
 import ./trials { Flicker, Ripple, Trial, after_scans, with_worn_cell }
 
@@ -23,9 +23,11 @@ test "a cell with 60% of its capacity is found worn, and stays so when it's char
   _ = trial.run_for_90_minutes(amps: -10.0)
   expect trial.is_near([3200, 3200, 3000, 3200])
   expect trial.worn() is [(2, 198..=202)]
+  expect trial.monitor.diagnose() == [:good, :good, :worn, :good]
   expect trial.run_for_90_minutes(amps: 10.0)
   expect trial.is_near([3500, 3500, 3500, 3500])
   expect trial.worn() is [(2, 198..=202)]
+  expect trial.monitor.diagnose() == [:good, :good, :worn, :good]
 }
 
 test "a cell that only started lower isn't" {
@@ -34,7 +36,8 @@ test "a cell that only started lower isn't" {
   var trial = Trial(battery, Ripple { millivolts: each(0.0, 50.0) })
   _ = trial.run_for_90_minutes(amps: -10.0)
   expect trial.is_near([3200, 3200, 3000, 3200])
-  expect trial.monitor.service_record() == cellchain.ServiceRecord {}
+  expect trial.monitor.service_record() == ServiceRecord {}
+  expect trial.monitor.diagnose() == [:good, :good, :weak, :good]
 }
 
 fn worn_after(charged: List<Int>, run_down: List<Int>) -> List<(Int, Int)> {
@@ -55,6 +58,32 @@ test worn_after {
   [3500], [2600]                                     => []
 }
 
+fn cell_2_after(charged: List<Int>, run_down: List<Int>) -> Diagnosis {
+  after_scans([charged, run_down]).monitor.diagnose()[2]
+}
+
+test cell_2_after {
+  [3500, 3500, 3485, 3500], [3400, 3400, 3249, 3400] => :worn
+  [3401, 3401, 3401, 3401], [3400, 3400, 3249, 3400] => :worn
+  [3500, 3500, 3484, 3500], [3400, 3400, 3249, 3400] => :weak
+  [3400, 3400, 3400, 3400], [3400, 3400, 3249, 3400] => :weak
+  [3500, 3500, 3485, 3500], [3401, 3401, 3249, 3401] => :weak
+  [3500, 3500, 3485, 3500], [3400, 3400, 3250, 3400] => :good
+}
+
+fn worn_cell_at(millivolts: Int) -> Diagnosis {
+  var trial = with_worn_cell()
+  trial.scan_at([3500, 3500, millivolts, 3500])
+  expect trial.worn() == [(2, 151)]
+  trial.monitor.diagnose()[2]
+}
+
+test worn_cell_at {
+  3660 => :overcharged
+  400  => :dead
+  3500 => :worn
+}
+
 test "the record keeps a cell's largest gap" {
   var trial = with_worn_cell()
   for millivolts in [3100, 3200] {
@@ -70,7 +99,7 @@ test "a cell that was drained while it was below the others isn't worn" {
   var trial = after_scans([[3600, 3600, 3600, 3600, 3600], [3600, 3600, 3600, 3420, 3500]])
   expect trial.rig.battery.draining() == [0, 2, 4]
   trial.scan_at([3300, 3300, 3300, 3100, 3100])
-  expect trial.worn() == [(3, 200)]
+  expect trial.worn() == [(3, 200)] and trial.monitor.diagnose()[3..] == [:worn, :weak]
 }
 
 test "nor is one whose resistor was stuck" {
@@ -90,7 +119,7 @@ test "no cell is found worn while a wire is broken, but the marks are kept" {
   expect trial.worn() == [] and trial.monitor.diagnose()[3] == :weak
   trial.rig.battery.chips[0].wires[0] = :sound
   _ = trial.scan()
-  expect trial.worn() == [(3, 200)]
+  expect trial.worn() == [(3, 200)] and trial.monitor.diagnose()[3] == :worn
 }
 
 test "a wire that's open for one conversion doesn't get a cell called worn" {
