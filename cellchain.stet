@@ -12,11 +12,13 @@ import ./driver/diagnosis
 import ./driver/link { Link, Pause, Sample }
 import ./driver/record
 import ./driver/settings
+import ./driver/spells { Spells }
 import ./driver/switches
 import ./driver/wear { WearTracker }
 import ./driver/wires { WireTester }
 import ./protocol { Bus, CellCount, Millivolts }
 
+pub type BadWire = record.BadWire
 pub type Cell = cells.Cell
 pub type Channel = cells.Channel
 pub type Charging = charging.Charging
@@ -28,6 +30,8 @@ pub type Limits = settings.Limits
 pub type Reading = cells.Reading
 pub type Refusal = charging.Refusal
 pub type ServiceRecord = record.ServiceRecord
+pub type SpellCount = spells.SpellCount
+pub type Terminals = record.Terminals
 pub type Timing = settings.Timing
 pub type Wire = cells.Wire
 pub type WornCell = record.WornCell
@@ -69,6 +73,7 @@ pub unique type Monitor {
 
   // The service record is made from these. No reading, and no choice to drain or charge, uses them.
   wear: WearTracker,
+  wire_spells: List<Spells?>,
 
   // By this time, the chips' own timers have turned off every resistor that was turned on.
   quiet_at: Duration,
@@ -79,6 +84,7 @@ pub unique type Monitor {
     samples.size == planner.heat_left.size,
     cells.size == planner.ranks.size,
     cells.size == wear.marks.size,
+    wire_spells.size == cells.size + samples.size,
     every cell in cells { cell.chip < samples.size }
   // No cell is left out, and neighbors in the battery are neighbors in the list.
   claim cells.is_in_chain_order(@cells, @link.cells_per_chip)
@@ -122,6 +128,7 @@ pub fn Monitor.new(
   Monitor {
     planner: Planner(all_cells.size, cells_per_chip.size),
     wear: WearTracker(all_cells.size),
+    wire_spells: List.filled(all_cells.size + cells_per_chip.size, none),
     cells: all_cells,
     limits,
     heat,
@@ -231,6 +238,7 @@ pub fn Monitor.scan(edit self) uses protocol.Bus {
 
   @read_and_balance()
   @wear.note_scan(@cells, @samples, @second_samples, @limits)
+  spells.note_scan(edit @wire_spells[..], @cells)
 }
 
 fn Monitor.read_and_balance(edit self) {
@@ -296,7 +304,10 @@ pub fn Monitor.diagnose(self) -> List<Diagnosis> {
 
 // Returns what the scans have found so far. It sends nothing on the bus.
 pub fn Monitor.service_record(self) -> ServiceRecord {
-  ServiceRecord { worn_cells: record.list_worn_cells(@wear.gaps) }
+  ServiceRecord {
+    worn_cells: record.list_worn_cells(@wear.gaps),
+    wires: record.list_wires(@wire_spells, @cells, @link.cells_per_chip),
+  }
 }
 
 // If the clock has gone back, nothing is known about the readings' age.

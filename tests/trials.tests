@@ -87,3 +87,8 @@ pub fn with_worn_cell() -> Trial {
 pub fn Trial.worn(self) -> List<(Int, Int)> {
   @monitor.service_record().worn_cells.map(it => (it.cell, it.gap))
 }
+
+// Each listed wire's chip and number, with its count of spells and the worst that it has been.
+pub fn Trial.bad_wires(self) -> List<(Int, Int, Int, cellchain.Wire)> {
+  @monitor.service_record().wires.map(it => (it.chip, it.wire, it.spells, it.worst))
+}
