@@ -49,6 +49,12 @@ NoChips is Shown {
   fn text(self) -> Text { "a chain needs at least one chip" }
 }
 
+pub data NotInLayout {}
+
+NotInLayout is Shown {
+  fn text(self) -> Text { "the battery has no such cell or wire" }
+}
+
 // There should be one Monitor for a chain, and nothing else should send to its chips.
 pub unique type Monitor {
   // The latest scan's findings, starting at the battery's negative end.
@@ -308,6 +314,41 @@ pub fn Monitor.service_record(self) -> ServiceRecord {
     worn_cells: record.list_worn_cells(@wear.gaps),
     wires: record.list_wires(@wire_spells, @cells, @link.cells_per_chip),
   }
+}
+
+// Takes a cell out of the service record. No cell is found worn again until it has been seen
+// charged beside the new one, so report every swap, even of a cell that isn't listed.
+pub fn Monitor.report_cell_replaced(edit self, cell: Int) fails NotInLayout {
+  claim succeeds == (0 <= cell < @cells.size)
+  claim if fails { identical(self, old self) }
+  claim if succeeds {
+    @wear.gaps == (old @wear.gaps).with_item_at(cell, none) and not @wear.marks.has(true)
+  }
+
+  claim identical(self, Monitor { ..old self, wear: @wear })
+
+  if not (0 <= cell < @cells.size) { fail NotInLayout {} }
+  @wear.replace_cell(cell)
+}
+
+// Takes a wire out of the service record, and ends its spell. Wire n of a chip is at the negative
+// terminal of that chip's cell n.
+pub fn Monitor.report_wire_mended(edit self, chip: Int, wire: Int) fails NotInLayout {
+  claim succeeds == (@link.cells_per_chip.get(chip) is some(count) and 0 <= wire <= count)
+  claim if fails { identical(self, old self) }
+  claim if succeeds {
+    @wire_spells == (old @wire_spells).with_item_at(
+      cells.cells_below(chip, @link.cells_per_chip) + chip + wire,
+      none,
+    )
+  }
+
+  claim identical(self, Monitor { ..old self, wire_spells: @wire_spells })
+
+  cell_count = @link.cells_per_chip.get(chip) else fail NotInLayout {}
+  if not (0 <= wire <= cell_count) { fail NotInLayout {} }
+  wires_below = @link.cells_per_chip[..chip].sum() + chip
+  @wire_spells[wires_below + wire] = none
 }
 
 // If the clock has gone back, nothing is known about the readings' age.

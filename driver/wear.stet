@@ -66,6 +66,14 @@ pub fn WearTracker.note_scan(
   @compare_with_medians(limits)
 }
 
+// A new cell moves the median, so no earlier mark can be trusted.
+pub fn WearTracker.replace_cell(edit self, cell: Size) {
+  require cell < @gaps.size
+
+  @gaps[cell] = none
+  @marks.fill(false)
+}
+
 fn WearTracker.compare_with_medians(edit self, limits: Limits) {
   first_median = median.find(@first)
   second_median = median.find(@second)

@@ -1,6 +1,6 @@
 // Has wires fail and recover, to see what the service record says of them.
 
-import cellchain
+import cellchain { NotInLayout, ServiceRecord }
 import cellchain/simulator { Battery, Wire }
 import ./trials { Flicker, Trial }
 
@@ -59,11 +59,32 @@ test "a wire that's open for too short a time to be named has no spell" {
 }
 
 test "the record's text has a line for each entry" {
-  expect "{cellchain.ServiceRecord {}}" == "no worn cells or bad wires on record"
+  expect "{ServiceRecord {}}" == "no worn cells or bad wires on record"
   var trial = trials.with_worn_cell()
   _ = trial.scan_with(0, 0, :loose(3000.0))
   expect "{trial.monitor.service_record()}".lines() == [
     "cell 2 is worn: it ran down to 151 mV below the median cell",
     "chip 0's wire 0, at cell 0's negative terminal: 1 spell, loose at its worst",
   ]
+}
+
+test "a wire that's reported as mended leaves the record, and one that isn't there is refused" {
+  var trial = after_two_spells()
+  for (chip, wire) in [(1, 5), (1, -1), (0, 7), (2, 0), (-1, 2), (1, Int.max_value())] {
+    expect trial.monitor.report_wire_mended(chip, wire) fails NotInLayout {}
+  }
+
+  expect trial.bad_wires() == [(1, 2, 2, :broken)]
+  trial.monitor.report_wire_mended(chip: 1, wire: 2)
+  expect trial.monitor.service_record() == ServiceRecord {}
+}
+
+test "a report ends just that wire's spell, and it's counted afresh if it's still bad" {
+  var trial = after_two_spells()
+  _ = trial.scan_with(0, 4, :broken)
+  _ = trial.scan_with(1, 2, :loose(3000.0))
+  trial.monitor.report_wire_mended(chip: 1, wire: 2)
+  expect trial.bad_wires() == [(0, 4, 1, :broken)]
+  _ = trial.scan()
+  expect trial.bad_wires() == [(0, 4, 1, :broken), (1, 2, 1, :loose)]
 }

@@ -1,6 +1,6 @@
 // Charges batteries and runs them down, to see which cells the service record calls worn.
 
-import cellchain { Diagnosis, ServiceRecord }
+import cellchain { Diagnosis, NotInLayout, ServiceRecord }
 import cellchain/simulator { Battery }
 import ./trials { Flicker, Ripple, Trial, after_scans, with_worn_cell }
 
@@ -133,4 +133,23 @@ test "a wire that's open for one conversion doesn't get a cell called worn" {
   expect trial.worn() == [] and trial.monitor.diagnose()[3] == :weak
   _ = trial.scan(Flicker { wire: 4, conversion: 3 })
   expect trial.worn() == [] and trial.monitor.diagnose()[3] == :good
+}
+
+test "a cell that's reported as replaced leaves the record, and every mark goes with it" {
+  var trial = with_worn_cell()
+  for millivolts in [3660, 400, 3500] { trial.scan_at([3500, 3500, millivolts, 3500]) }
+  expect trial.monitor.report_cell_replaced(4) fails NotInLayout {}
+  expect trial.worn() == [(2, 151)]
+  trial.monitor.report_cell_replaced(2)
+  expect trial.monitor.service_record() == ServiceRecord {}
+  trial.scan_at([3300, 3100, 3100, 3300])
+  expect trial.monitor.diagnose() == [:good, :weak, :weak, :good]
+}
+
+test "a report that's refused takes no mark, and one that's accepted takes no other entry" {
+  var trial = with_worn_cell()
+  expect trial.monitor.report_cell_replaced(each(-1, 4)) fails NotInLayout {}
+  trial.scan_at([3300, 3100, 3300, 3300])
+  trial.monitor.report_cell_replaced(2)
+  expect trial.worn() == [(1, 200)]
 }
