@@ -11,6 +11,7 @@ import ./driver/charging
 import ./driver/diagnosis
 import ./driver/link { Link, Pause, Sample }
 import ./driver/record
+import ./driver/saved
 import ./driver/settings
 import ./driver/spells { Spells }
 import ./driver/switches
@@ -27,6 +28,7 @@ pub type Fault = cells.Fault
 pub type Gap = wear.Gap
 pub type Heat = settings.Heat
 pub type Limits = settings.Limits
+pub type LoadError = saved.LoadError
 pub type Reading = cells.Reading
 pub type Refusal = charging.Refusal
 pub type ServiceRecord = record.ServiceRecord
@@ -133,7 +135,7 @@ pub fn Monitor.new(
 
   Monitor {
     planner: Planner(all_cells.size, cells_per_chip.size),
-    wear: WearTracker(all_cells.size),
+    wear: WearTracker(List.filled(all_cells.size, none)),
     wire_spells: List.filled(all_cells.size + cells_per_chip.size, none),
     cells: all_cells,
     limits,
@@ -349,6 +351,23 @@ pub fn Monitor.report_wire_mended(edit self, chip: Int, wire: Int) fails NotInLa
   if not (0 <= wire <= cell_count) { fail NotInLayout {} }
   wires_below = @link.cells_per_chip[..chip].sum() + chip
   @wire_spells[wires_below + wire] = none
+}
+
+// Returns the service record as bytes, for the program to store.
+pub fn Monitor.save_record(self) -> List<u8> {
+  saved.encode(@link.cells_per_chip, @wear.gaps, @wire_spells)
+}
+
+// Replaces the service record with one that was saved. No further cell is found worn until it has
+// been seen charged.
+pub fn Monitor.load_record(edit self, bytes: [u8]) fails LoadError {
+  claim if fails { identical(self, old self) }
+  claim if succeeds { not @wear.marks.has(true) }
+  claim identical(self, Monitor { ..old self, wear: @wear, wire_spells: @wire_spells })
+
+  contents = saved.decode(bytes, @link.cells_per_chip)
+  @wear = WearTracker(contents.gaps)
+  @wire_spells = contents.wires
 }
 
 // If the clock has gone back, nothing is known about the readings' age.

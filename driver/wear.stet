@@ -28,12 +28,14 @@ pub type WearTracker {
     first.size == marks.size,
     second.size == marks.size
 
-pub fn WearTracker.new(cell_count: Size) -> WearTracker {
-  require cell_count >= 1
+// It starts with no marks, since nothing is known of what the cells have been through.
+pub fn WearTracker.new(take gaps: List<Gap?>) -> WearTracker {
+  require gaps.size >= 1
 
+  cell_count = gaps.size
   WearTracker {
     marks: List.filled(cell_count, false),
-    gaps: List.filled(cell_count, none),
+    gaps,
     first: List.filled(cell_count, 0),
     second: List.filled(cell_count, 0),
   }

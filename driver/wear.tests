@@ -9,7 +9,7 @@ fn samples_of(voltages: [Millivolts]) -> List<Sample?> {
 
 fn first_gap_after(scans: [Scan]) -> Gap? {
   limits = Limits { lowest: 2500, highest: 3650, drain_above: 3400 }
-  var tracker = WearTracker(3)
+  var tracker = WearTracker([none, none, none])
   for (first, second) in scans {
     all_cells = List.filled_by(3, at => Cell { chip: 0, channel: at, reading: :valid(first[at]) })
     tracker.note_scan(all_cells, samples_of(first), samples_of(second), limits)
