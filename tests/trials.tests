@@ -19,6 +19,9 @@ pub data Rig {
   flicker: Flicker? = none,
   conversions: Int = 0,
 
+  // Each command's code in the latest scan, with its reply.
+  transfers: List<(u8, List<u8>)> = [],
+
   // Each wait may end this much too late.
   lateness: Duration = 0s,
   rng: random.Rng,
@@ -37,6 +40,7 @@ pub Rig is Bus {
       with Bus = edit @battery { Bus.transfer(request, edit reply) }
     }
 
+    @transfers.push((request[0], copy reply))
     @conversions += Int(converts)
     for edit cell in @battery.cells { cell.millivolts -= lift }
   }
@@ -59,6 +63,7 @@ pub fn Trial.new(take battery: Battery, ripple: Ripple = Ripple {}, seed: Int = 
 pub fn Trial.scan(edit self, flicker: Flicker? = none) -> Bool {
   @rig.flicker = flicker
   @rig.conversions = 0
+  @rig.transfers.clear()
   @rig.battery.pass_time(1s + 1us * @rig.rng.below(20_000))
   with Bus = edit @rig {
     @monitor.scan()
