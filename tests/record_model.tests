@@ -159,8 +159,12 @@ test "cells of equal capacity are never called worn, however they're balanced" (
   layout = draw_layout(edit rng)
   var battery = Battery(layout, 0.0)
   for edit cell in battery.cells {
-    cell = simulator.Cell { millivolts: F64(3200 + rng.below(450)), amp_hours: 0.005 }
+    lag = if rng.chance(0.7) { rng.below(20) } else { rng.below(400) }
+    cell = simulator.Cell { millivolts: F64(3640 - lag), amp_hours: 0.005 }
   }
+
+  // Such a board drains nothing, so its cells hold the median up while the others' are drained.
+  for edit board in battery.chips { board.has_broken_thermometer = rng.chance(0.5) }
 
   chip = rng.below(layout.size)
   wire = rng.below(layout[chip] + 1)
@@ -168,7 +172,7 @@ test "cells of equal capacity are never called worn, however they're balanced" (
   var trial = Trial(battery, Ripple { millivolts: F64(rng.below(51)) }, seed)
   for _ in 0..4 {
     for lift in [-300.0, 300.0] {
-      for _ in 0..rng.below(20) {
+      for _ in 0..rng.below(30) {
         _ = trial.scan(Flicker { chip, wire, conversion: rng.below(8) })
       }
 
