@@ -103,6 +103,14 @@ pub unique type Monitor {
   }
   // An unlisted cell is never forgotten.
   claim every method { @has_unlisted_cells or not old @has_unlisted_cells }
+  // Only a reported repair or a load takes an entry out of the service record, or lowers its
+  // numbers.
+  claim every method except [report_cell_replaced, load_record] {
+    wear.forgets_nothing(old @wear.gaps, @wear.gaps)
+  }
+  claim every method except [report_wire_mended, load_record] {
+    spells.forgets_nothing(old @wire_spells, @wire_spells)
+  }
 
 // `cells_per_chip` starts at the battery's negative end. Each chip's cells are on its lowest
 // channels.
@@ -243,6 +251,15 @@ pub fn Monitor.scan(edit self) uses protocol.Bus {
   // However long the chain is, and whatever goes wrong, that's at most a pause and five conversions
   // of six transfers each, three tries at confirming the pause, and one write.
   claim Bus.transfer.calls.size <= 40
+
+  // The service record follows its rules, however the scan ends.
+  claim wear.follows_rules(old @wear, @wear, @cells, @samples, @second_samples, @limits)
+  claim spells.follows_rules(old @wire_spells, @wire_spells, @cells)
+
+  // No cell is called worn on the word of one conversion, or for charge that a resistor took.
+  claim every Link.convert(_, command, found) returned _ {
+    if command is :measure { wear.is_borne_out(old @wear, @wear, @cells, found, @limits) }
+  }
 
   @read_and_balance()
   @wear.note_scan(@cells, @samples, @second_samples, @limits)

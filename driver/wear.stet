@@ -51,20 +51,34 @@ pub fn WearTracker.note_scan(
 ) {
   require all_cells.size == @marks.size, samples.size == second_samples.size
   require every cell in all_cells { cell.chip < samples.size }
+  claim follows_rules(old self, self, all_cells, samples, second_samples, limits)
   claim never allocates
 
   // A draining cell gets its mark back below, if it's still level.
   for at, cell in all_cells {
+    invariant every i, other in all_cells {
+      @marks[i] == ((old @marks)[i] and not (i < at and is_losing_charge(other)))
+    }
+
     if cell.is_draining or cell.reading is :invalid(:stuck_resistor) { @marks[at] = false }
   }
 
   if all_cells.any(cell => cell.reading is :invalid(_)) { return }
   for at, cell in all_cells {
+    invariant every done in 0..at {
+      link.voltage_of(all_cells[done], samples) == @first[done]
+        and link.voltage_of(all_cells[done], second_samples) == @second[done]
+        and min(@first[done], @second[done]) >= dead_below
+    }
+
     @first[at] = link.voltage_in(samples, cell)
     @second[at] = link.voltage_in(second_samples, cell)
     if min(@first[at], @second[at]) < dead_below { return }
   }
 
+  prove is_complete(samples, all_cells) and is_complete(second_samples, all_cells)
+  prove @first == voltages_in(samples, all_cells)
+    and @second == voltages_in(second_samples, all_cells)
   @compare_with_medians(limits)
 }
 
@@ -77,10 +91,14 @@ pub fn WearTracker.replace_cell(edit self, cell: Size) {
 }
 
 fn WearTracker.compare_with_medians(edit self, limits: Limits) {
+  claim every at in 0..@marks.size { has_compared(old self, self, at, limits) }
+
   first_median = median.find(@first)
   second_median = median.find(@second)
   has_run_down = max(first_median, second_median) <= limits.drain_above
   for at in 0..@marks.size {
+    invariant every done in 0..at { has_compared(old self, self, done, limits) }
+
     first_lag = first_median - @first[at]
     second_lag = second_median - @second[at]
     is_charged = min(@first[at], @second[at]) > limits.drain_above
@@ -91,4 +109,103 @@ fn WearTracker.compare_with_medians(edit self, limits: Limits) {
       @gaps[at] = max(gap, @gaps[at] else 0)
     }
   }
+}
+
+// What a scan does to each cell's mark and gap.
+pub spec fn follows_rules(
+  earlier: WearTracker,
+  later: WearTracker,
+  all_cells: [Cell],
+  first: [Sample?],
+  second: [Sample?],
+  limits: Limits,
+) -> Bool {
+  earlier.marks.size == all_cells.size
+    and later.marks.size == all_cells.size
+    and every at, cell in all_cells {
+      is_level =
+        shows_level(first, at, all_cells, limits) and shows_level(second, at, all_cells, limits)
+      gap = min(shown_gap(first, at, all_cells, limits), shown_gap(second, at, all_cells, limits))
+      later.marks[at] == (is_level or (earlier.marks[at] and not is_losing_charge(cell)))
+        and (later.gaps[at] else 0)
+          == max(earlier.gaps[at] else 0, if later.marks[at] { gap } else { 0 })
+    }
+}
+
+// This conversion alone bears out each new mark and each new gap. It also found a cell level, if
+// that keeps its mark while a resistor takes charge from it.
+pub spec fn is_borne_out(
+  earlier: WearTracker,
+  later: WearTracker,
+  all_cells: [Cell],
+  samples: [Sample?],
+  limits: Limits,
+) -> Bool {
+  earlier.marks.size == all_cells.size
+    and later.marks.size == all_cells.size
+    and every at, cell in all_cells {
+      (if later.marks[at] and (not earlier.marks[at] or is_losing_charge(cell)) {
+        shows_level(samples, at, all_cells, limits)
+      })
+        and if later.gaps[at] != earlier.gaps[at] {
+          earlier.marks[at]
+            and later.gaps[at] is some(gap)
+            and gap <= shown_gap(samples, at, all_cells, limits)
+        }
+    }
+}
+
+pub spec fn forgets_nothing(earlier: [Gap?], later: [Gap?]) -> Bool {
+  earlier.size == later.size and every at in 0..later.size {
+    if earlier[at] is some(was) { later[at] is some(gap) and gap >= was }
+  }
+}
+
+spec fn is_losing_charge(cell: Cell) -> Bool {
+  cell.is_draining or cell.reading == :invalid(:stuck_resistor)
+}
+
+spec fn shows_level(samples: [Sample?], at: Int, all_cells: [Cell], limits: Limits) -> Bool {
+  is_complete(samples, all_cells) and is_level_in(voltages_in(samples, all_cells), at, limits)
+}
+
+spec fn shown_gap(samples: [Sample?], at: Int, all_cells: [Cell], limits: Limits) -> Int {
+  if is_complete(samples, all_cells) {
+    gap_in(voltages_in(samples, all_cells), at, limits)
+  } else {
+    0
+  }
+}
+
+spec fn is_level_in(voltages: [Millivolts], at: Int, limits: Limits) -> Bool {
+  voltages.get(at) is some(millivolts)
+    and millivolts > limits.drain_above
+    and millivolts >= median.by_sorting(voltages) - limits.margin
+}
+
+// It's 0 unless the cell has run down early.
+spec fn gap_in(voltages: [Millivolts], at: Int, limits: Limits) -> Int {
+  middle = median.by_sorting(voltages)
+  millivolts = voltages.get(at) else return 0
+  is_early = middle <= limits.drain_above and millivolts < middle - limits.tolerance
+  if is_early { middle - millivolts } else { 0 }
+}
+
+spec fn has_compared(earlier: WearTracker, later: WearTracker, at: Int, limits: Limits) -> Bool {
+  is_level = is_level_in(earlier.first, at, limits) and is_level_in(earlier.second, at, limits)
+  gap = min(gap_in(earlier.first, at, limits), gap_in(earlier.second, at, limits))
+  0 <= at < min(earlier.marks.size, later.marks.size)
+    and later.marks[at] == (is_level or earlier.marks[at])
+    and (later.gaps[at] else 0)
+      == max(earlier.gaps[at] else 0, if later.marks[at] { gap } else { 0 })
+}
+
+spec fn is_complete(samples: [Sample?], all_cells: [Cell]) -> Bool {
+  every cell in all_cells {
+    cell.reading is :valid(_) and link.voltage_of(cell, samples) is some(it) and it >= 500
+  }
+}
+
+spec fn voltages_in(samples: [Sample?], all_cells: [Cell]) -> [Millivolts] {
+  all_cells.map(cell => link.voltage_of(cell, samples) else 0)
 }
