@@ -329,6 +329,8 @@ pub fn Monitor.diagnose(self) -> List<Diagnosis> {
 
 // Returns what the scans have found so far. It sends nothing on the bus.
 pub fn Monitor.service_record(self) -> ServiceRecord {
+  claim record.lists_worn_cells(result.worn_cells, @wear.gaps)
+
   ServiceRecord {
     worn_cells: record.list_worn_cells(@wear.gaps),
     wires: record.list_wires(@wire_spells, @cells, @link.cells_per_chip),
@@ -372,12 +374,26 @@ pub fn Monitor.report_wire_mended(edit self, chip: Int, wire: Int) fails NotInLa
 
 // Returns the service record as bytes, for the program to store.
 pub fn Monitor.save_record(self) -> List<u8> {
+  claim saved.holds(result, @link.cells_per_chip, @wear.gaps, @wire_spells)
+  claim result.size == 5 * @cells.size + 4 * @link.cells_per_chip.size + 13
+
   saved.encode(@link.cells_per_chip, @wear.gaps, @wire_spells)
 }
 
 // Replaces the service record with one that was saved. No further cell is found worn until it has
 // been seen charged.
 pub fn Monitor.load_record(edit self, bytes: [u8]) fails LoadError {
+  // What was saved loads back the same, and nothing else loads.
+  claim every kept: saved.Contents {
+    if saved.holds(bytes, @link.cells_per_chip, kept.gaps, kept.wires) {
+      succeeds and @wear.gaps == kept.gaps and @wire_spells == kept.wires
+    }
+  }
+
+  claim if succeeds {
+    saved.holds(bytes, @link.cells_per_chip, @wear.gaps, @wire_spells)
+  }
+
   claim if fails { identical(self, old self) }
   claim if succeeds { not @wear.marks.has(true) }
   claim identical(self, Monitor { ..old self, wear: @wear, wire_spells: @wire_spells })

@@ -51,8 +51,12 @@ Terminals is Shown {
 }
 
 pub fn list_worn_cells(gaps: [Gap?]) -> List<WornCell> {
+  claim lists_worn_cells(result, gaps)
+
   var worn_cells = List<WornCell>()
   for cell, found in gaps {
+    invariant lists_worn_cells(worn_cells, gaps[..cell])
+
     if found is some(gap) { worn_cells.push(WornCell { cell, gap }) }
   }
 
@@ -86,4 +90,11 @@ pub fn list_wires(
 
 fn entry_for(found: Spells, chip: Size, wire: Size, terminals: Terminals) -> BadWire {
   BadWire { chip, wire, spells: found.count, worst: found.worst, terminals }
+}
+
+// The list has just the cells that have a gap, in order.
+pub spec fn lists_worn_cells(listed: [WornCell], gaps: [Gap?]) -> Bool {
+  (every i in 1..listed.size { listed[i - 1].cell < listed[i].cell })
+    and listed.all(entry => entry.cell < gaps.size and gaps[entry.cell] == entry.gap)
+    and every cell, gap in gaps { gap is none or listed.any(entry => entry.cell == cell) }
 }

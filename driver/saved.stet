@@ -34,16 +34,46 @@ LoadError is Shown {
 pub data Contents { gaps: List<Gap?>, wires: List<Spells?> }
 
 pub fn encode(cells_per_chip: [CellCount], gaps: [Gap?], wires: [Spells?]) -> List<u8> {
+  proved require gaps.size == cells_per_chip.sum(), wires.size == gaps.size + cells_per_chip.size
+  claim holds(result, cells_per_chip, gaps, wires)
+
+  var bytes = encode_header(cells_per_chip) + encode_gaps(gaps) + encode_wires(wires)
+  bytes.put_be32(crc.crc32(0, bytes))
+  bytes
+}
+
+fn encode_header(cells_per_chip: [CellCount]) -> List<u8> {
+  claim has_header(result, cells_per_chip)
+
   var bytes: List<u8> = [version]
   bytes.put_be64(u64(cells_per_chip.size))
-  for cell_count in cells_per_chip { bytes.push(u8(cell_count)) }
-  for gap in gaps { bytes.put_be16(u16(gap else 0)) }
-  for wire in wires {
+  bytes + cells_per_chip.map(it => u8(it))
+}
+
+fn encode_gaps(gaps: [Gap?]) -> List<u8> {
+  claim has_gaps(result, gaps)
+
+  var bytes = List<u8>()
+  for at, gap in gaps {
+    invariant has_gaps(bytes, gaps[..at])
+
+    bytes.put_be16(u16(gap else 0))
+  }
+
+  bytes
+}
+
+fn encode_wires(wires: [Spells?]) -> List<u8> {
+  claim has_wires(result, wires)
+
+  var bytes = List<u8>()
+  for at, wire in wires {
+    invariant has_wires(bytes, wires[..at])
+
     bytes.put_be16(u16(wire?.count else 0))
     bytes.push(flags_of(wire))
   }
 
-  bytes.put_be32(crc.crc32(0, bytes))
   bytes
 }
 
@@ -55,6 +85,11 @@ fn flags_of(wire: Spells?) -> u8 {
 
 // Damage is looked for first, so that it's never taken for another layout.
 pub fn decode(bytes: [u8], cells_per_chip: [CellCount]) -> Contents fails LoadError {
+  claim if succeeds { holds(bytes, cells_per_chip, result.gaps, result.wires) }
+  claim every kept: Contents {
+    if holds(bytes, cells_per_chip, kept.gaps, kept.wires) { succeeds and result == kept }
+  }
+
   layout = intact_layout(bytes) else fail :damaged
   if layout != cells_per_chip.map(it => u8(it)) { fail :other_layout }
   gaps_start = header_size + layout.size
@@ -78,8 +113,15 @@ fn intact_layout(bytes: [u8]) -> [u8]? {
 }
 
 fn decode_gaps(bytes: [u8]) -> List<Gap?> fails LoadError {
+  claim if succeeds and bytes.size % gap_size == 0 { has_gaps(bytes, result) }
+  claim every kept: List<Gap?> {
+    if has_gaps(bytes, kept) { succeeds and result == kept }
+  }
+
   var gaps = List<Gap?>()
   for cell in 0..bytes.size / gap_size {
+    invariant has_gaps(bytes[..gap_size * cell], gaps)
+
     millivolts = bytes.load_be16(gap_size * cell)
     if millivolts > protocol.full_scale { fail :damaged }
     gaps.push(Gap.of(millivolts))
@@ -89,8 +131,15 @@ fn decode_gaps(bytes: [u8]) -> List<Gap?> fails LoadError {
 }
 
 fn decode_wires(bytes: [u8]) -> List<Spells?> fails LoadError {
+  claim if succeeds and bytes.size % wire_size == 0 { has_wires(bytes, result) }
+  claim every kept: List<Spells?> {
+    if has_wires(bytes, kept) { succeeds and result == kept }
+  }
+
   var wires = List<Spells?>()
   for at in 0..bytes.size / wire_size {
+    invariant has_wires(bytes[..wire_size * at], wires)
+
     flags = bytes[wire_size * at + 2]
     wire = SpellCount.of(bytes.load_be16(wire_size * at)).map(count => Spells {
       count,
@@ -103,4 +152,42 @@ fn decode_wires(bytes: [u8]) -> List<Spells?> fails LoadError {
   }
 
   wires
+}
+
+// The bytes are an intact record of this layout, with these entries.
+pub spec fn holds(
+  bytes: [u8],
+  cells_per_chip: [CellCount],
+  gaps: [Gap?],
+  wires: [Spells?],
+) -> Bool {
+  gaps_start = header_size + cells_per_chip.size
+  wires_start = gaps_start + gap_size * gaps.size
+  end = wires_start + wire_size * wires.size
+  gaps.size == cells_per_chip.sum()
+    and wires.size == gaps.size + cells_per_chip.size
+    and bytes.size == end + crc_size
+    and has_header(bytes[..gaps_start], cells_per_chip)
+    and has_gaps(bytes[gaps_start..wires_start], gaps)
+    and has_wires(bytes[wires_start..end], wires)
+    and bytes.load_be32(end) == crc.crc32_of(0, bytes[..end])
+}
+
+spec fn has_header(bytes: [u8], cells_per_chip: [CellCount]) -> Bool {
+  bytes.size == header_size + cells_per_chip.size
+    and bytes[0] == version
+    and bytes.load_be64(1) == cells_per_chip.size
+    and every chip, cell_count in cells_per_chip { bytes[header_size + chip] == cell_count }
+}
+
+spec fn has_gaps(bytes: [u8], gaps: [Gap?]) -> Bool {
+  bytes.size == gap_size * gaps.size
+    and every at, gap in gaps { bytes.load_be16(gap_size * at) == (gap else 0) }
+}
+
+spec fn has_wires(bytes: [u8], wires: [Spells?]) -> Bool {
+  bytes.size == wire_size * wires.size and every at, wire in wires {
+    bytes.load_be16(wire_size * at) == (wire?.count else 0)
+      and bytes[wire_size * at + 2] == flags_of(wire)
+  }
 }
