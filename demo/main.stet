@@ -26,9 +26,13 @@ fn print_report(title: Str, monitor: Monitor) {
   }
 
   Console.print(match monitor.charging() {
-    :allowed_until(_) => "  Charging is allowed.\n"
-    :refused(reason) => "  Charging is refused: {reason}.\n"
+    :allowed_until(_) => "  Charging is allowed."
+    :refused(reason) => "  Charging is refused: {reason}."
   })
+
+  Console.print("  Service record:")
+  for line in "{monitor.service_record()}".lines() { Console.print("    {line}") }
+  Console.print("")
 }
 
 fn visit(title: Str, time: Duration, edit monitor: Monitor, edit battery: Battery) {
@@ -38,10 +42,20 @@ fn visit(title: Str, time: Duration, edit monitor: Monitor, edit battery: Batter
   }
 }
 
+// The house draws 15 Ah, and a wire fails for one hour in every two.
+fn pass_a_night(edit monitor: Monitor, edit battery: Battery) {
+  battery.charging_amps = -2.5
+  for hour in 0..6 {
+    battery.chips[0].wires[7] = if hour % 2 == 0 { :broken } else { :sound }
+    with Bus = edit battery { run(edit monitor, 1h) }
+  }
+}
+
 fn main() {
   var battery = Battery(cells_per_chip, 3450.0)
   for cell in [1, 7, 8, 14] { battery.cells[cell].millivolts = 3500.0 + 2.0 * F64(cell) }
   battery.cells[5].millivolts = 3050.0
+  battery.cells[10].amp_hours = 30.0
   battery.chips[0].wires[3] = :broken
   battery.chips[1].wires[4] = :loose(3000.0)
   var monitor = with Bus = edit battery { Monitor(cells_per_chip, cellchain.lifepo4, heat) }
@@ -49,6 +63,16 @@ fn main() {
 
   for edit chip in battery.chips { chip.wires.fill(:sound) }
   battery.cells[5] = Cell { millivolts: 3455.0 }
+  monitor.report_wire_mended(chip: 0, wire: 3)
+  monitor.report_wire_mended(chip: 1, wire: 4)
+  monitor.report_cell_replaced(5)
   visit("With two wires mended and cell 5 replaced", 1s, edit monitor, edit battery)
   visit("After three days of balancing", 72h, edit monitor, edit battery)
+
+  pass_a_night(edit monitor, edit battery)
+  stored = monitor.save_record()
+  monitor = with Bus = edit battery { Monitor(cells_per_chip, cellchain.lifepo4, heat) }
+  monitor.load_record(stored)
+  battery.charging_amps = 2.5
+  visit("At midday, after a night's load and a restart", 6h, edit monitor, edit battery)
 }

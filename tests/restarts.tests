@@ -76,3 +76,16 @@ test "another layout's record is refused as that, even if it's the same size" {
   expect_other_layout([4, 3], [3, 4])
   expect_other_layout([10], [1, 1, 1, 1, 1, 1])
 }
+
+test "a chain of 12,000 cells keeps its record across a restart" {
+  var trial = Trial(Battery(List<CellCount>.filled(1000, 12), 3500.0))
+  _ = trial.scan()
+  trial.scan_at(List.filled_by(12_000, cell => if cell % 3 == 2 { 3100 } else { 3300 }))
+  for edit chip in trial.rig.battery.chips { chip.wires[12] = :broken }
+  _ = trial.scan()
+  var restarted = Trial(trial.rig.battery)
+  restarted.monitor.load_record(trial.monitor.save_record())
+  restarted.monitor.report_wire_mended(chip: 999, wire: 12)
+  expect restarted.worn() == List.filled_by(4000, i => (3 * i + 2, 200))
+  expect restarted.bad_wires() == List.filled_by(999, chip => (chip, 12, 1, cellchain.Wire.broken))
+}
