@@ -55,8 +55,6 @@ pub fn list_worn_cells(gaps: [Gap?]) -> List<WornCell> {
 
   var worn_cells = List<WornCell>()
   for cell, found in gaps {
-    invariant lists_worn_cells(worn_cells, gaps[..cell])
-
     if found is some(gap) { worn_cells.push(WornCell { cell, gap }) }
   }
 

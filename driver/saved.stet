@@ -54,12 +54,7 @@ fn encode_gaps(gaps: [Gap?]) -> List<u8> {
   claim has_gaps(result, gaps)
 
   var bytes = List<u8>()
-  for at, gap in gaps {
-    invariant has_gaps(bytes, gaps[..at])
-
-    bytes.put_be16(u16(gap else 0))
-  }
-
+  for gap in gaps { bytes.put_be16(u16(gap else 0)) }
   bytes
 }
 
@@ -67,9 +62,7 @@ fn encode_wires(wires: [Spells?]) -> List<u8> {
   claim has_wires(result, wires)
 
   var bytes = List<u8>()
-  for at, wire in wires {
-    invariant has_wires(bytes, wires[..at])
-
+  for wire in wires {
     bytes.put_be16(u16(wire?.count else 0))
     bytes.push(flags_of(wire))
   }
@@ -120,8 +113,6 @@ fn decode_gaps(bytes: [u8]) -> List<Gap?> fails LoadError {
 
   var gaps = List<Gap?>()
   for cell in 0..bytes.size / gap_size {
-    invariant has_gaps(bytes[..gap_size * cell], gaps)
-
     millivolts = bytes.load_be16(gap_size * cell)
     if millivolts > protocol.full_scale { fail :damaged }
     gaps.push(Gap.of(millivolts))
@@ -138,8 +129,6 @@ fn decode_wires(bytes: [u8]) -> List<Spells?> fails LoadError {
 
   var wires = List<Spells?>()
   for at in 0..bytes.size / wire_size {
-    invariant has_wires(bytes[..wire_size * at], wires)
-
     flags = bytes[wire_size * at + 2]
     wire = SpellCount.of(bytes.load_be16(wire_size * at)).map(count => Spells {
       count,

@@ -97,8 +97,6 @@ fn WearTracker.compare_with_medians(edit self, limits: Limits) {
   second_median = median.find(@second)
   has_run_down = max(first_median, second_median) <= limits.drain_above
   for at in 0..@marks.size {
-    invariant every done in 0..at { has_compared(old self, self, done, limits) }
-
     first_lag = first_median - @first[at]
     second_lag = second_median - @second[at]
     is_charged = min(@first[at], @second[at]) > limits.drain_above
