@@ -338,7 +338,7 @@ pub fn Monitor.service_record(self) -> ServiceRecord {
 }
 
 // Takes a cell out of the service record. No cell is found worn again until it has been seen
-// charged beside the new one, so report every swap, even of a cell that isn't listed.
+// charged beside the new one, so report every swap, even of a cell that has no entry.
 pub fn Monitor.report_cell_replaced(edit self, cell: Int) fails NotInLayout {
   claim succeeds == (0 <= cell < @cells.size)
   claim if fails { identical(self, old self) }
