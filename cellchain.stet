@@ -267,6 +267,8 @@ pub fn Monitor.scan(edit self) uses protocol.Bus {
 }
 
 fn Monitor.read_and_balance(edit self) {
+  claim balance.keeps_heat_limits(@cells, @samples, old @limits, old @heat)
+
   for edit cell in @cells { cell.is_draining = false }
   has_timed_out = Bus.now() >= @quiet_at
   pause = @link.pause()
