@@ -1,10 +1,7 @@
 # Notes
 
 ## Open questions about the spec
-- Should a cell lose its mark when its chip is silent? The ticket says only that it does when a scan
-  names its resistor as stuck, and that's what the driver does. So if a resistor sticks and is freed
-  with no scan able to name it, as behind a cut cable, its cell can be called worn, like one that
-  leaks. Dropping the mark would stop that, but a cable that fails each night would hide worn cells.
+None.
 
 ## Rules that must always hold
 1. The lowest cell is never drained.
@@ -25,13 +22,20 @@
 13. A saved record loads back the same, and never makes a reading valid.
 14. The record changes no reading, no choice of what to drain, no answer about charging, and nothing
     on the bus. Its memory doesn't grow with time.
+15. A request never causes a cell to be drained when it reads at or below the target.
+16. With no request standing, a scan does just what it would if none had ever been made.
 
 ## Other rules
 - A cell's limits are voltages. One under its lower limit stops charging, so a battery that has been
   run down that far needs an agent.
 - Nothing is drained while any cell is under its lower limit or reads at the chips' full scale, while
   the chain has unlisted cells, or from readings that are no longer fresh.
-- Only a cell above `drain_above` is drained. A tie goes to the cell nearer the negative end.
+- Ordinary balancing only drains a cell above `drain_above`. A tie goes to the cell nearer the
+  negative end.
+- A request lifts `drain_above` for its cell, and no other limit. So the cell has to be more than
+  `margin` above the lowest in both conversions, which is what keeps rules 1 and 9.
+- A target is compared with the cell's reading, and not with each conversion. A valid reading ends a
+  request even in a scan that can drain nothing, and even if the cell is dead.
 - An overcharged cell is still drained, though charging is refused.
 - Charging has no hysteresis: it's allowed again at the first scan that finds every cell within limits.
 - A board that reads under -40 °C has a broken thermometer. It drains nothing, and charging goes on.
@@ -55,6 +59,7 @@
   charging is refused until a new Monitor is made.
 - A scan marks no cell, and finds none worn, if either plain conversion has a cell under 500 mV.
   Unlisted cells, and readings that are too old to charge on, don't stop it.
+- A cell keeps its mark while its chip is silent.
 - Reporting a repair that has no entry is accepted. For a cell, it still removes every mark.
 - The wires at the top of one chip and the bottom of the next have an entry each, and each names only
   the terminal of its own chip's cell.
