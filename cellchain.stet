@@ -11,6 +11,7 @@ import ./driver/charging
 import ./driver/diagnosis
 import ./driver/link { Link, Pause, Sample }
 import ./driver/record
+import ./driver/requests
 import ./driver/saved
 import ./driver/settings
 import ./driver/spells { Spells }
@@ -24,6 +25,7 @@ pub type Cell = cells.Cell
 pub type Channel = cells.Channel
 pub type Charging = charging.Charging
 pub type Diagnosis = diagnosis.Diagnosis
+pub type DrainRequest = requests.DrainRequest
 pub type Fault = cells.Fault
 pub type Gap = wear.Gap
 pub type Heat = settings.Heat
@@ -57,6 +59,12 @@ NotInLayout is Shown {
   fn text(self) -> Text { "the battery has no such cell or wire" }
 }
 
+pub data TargetOutsideLimits {}
+
+TargetOutsideLimits is Shown {
+  fn text(self) -> Text { "the target is outside the cell limits" }
+}
+
 // There should be one Monitor for a chain, and nothing else should send to its chips.
 pub unique type Monitor {
   // The latest scan's findings, starting at the battery's negative end.
@@ -68,6 +76,9 @@ pub unique type Monitor {
   // Set once the chain has shown more chips than were listed, or a voltage on a channel that should
   // be unused. It stays set, since a cell that has died looks just like no cell.
   pub readonly has_unlisted_cells: Bool = false,
+
+  // The standing request, if there is one. It isn't part of the service record.
+  pub readonly drain_request: DrainRequest? = none,
   pub readonly limits: Limits,
   pub readonly heat: Heat,
   pub readonly timing: Timing,
@@ -93,7 +104,8 @@ pub unique type Monitor {
     cells.size == planner.ranks.size,
     cells.size == wear.marks.size,
     wire_spells.size == cells.size + samples.size,
-    every cell in cells { cell.chip < samples.size }
+    every cell in cells { cell.chip < samples.size },
+    if drain_request is some(request) { request.cell < cells.size }
   // No cell is left out, and neighbors in the battery are neighbors in the list.
   claim cells.is_in_chain_order(@cells, @link.cells_per_chip)
   // The layout and the settings stay as they were given.
@@ -262,6 +274,7 @@ pub fn Monitor.scan(edit self) uses protocol.Bus {
   }
 
   @read_and_balance()
+  if @drain_request is some(request) and request.is_met(@cells) { @drain_request = none }
   @wear.note_scan(@cells, @samples, @second_samples, @limits)
   spells.note_scan(edit @wire_spells[..], @cells)
 }
@@ -328,6 +341,19 @@ pub fn Monitor.diagnose(self) -> List<Diagnosis> {
 
   diagnosis.diagnose(@cells, @wear.gaps, @limits)
 }
+
+// Has scans drain a cell ahead of the others, until one finds it at or below the target, which is
+// in millivolts. This replaces any standing request, and sends nothing on the bus.
+pub fn Monitor.request_drain(edit self, cell: Int, target: Int)
+    fails NotInLayout | TargetOutsideLimits {
+  if not (0 <= cell < @cells.size) { fail NotInLayout {} }
+  if not (@limits.lowest <= target <= @limits.highest) { fail TargetOutsideLimits {} }
+  @drain_request = DrainRequest { cell, target }
+}
+
+// This sends nothing on the bus, so a resistor that's on stays on until the next scan or its timer
+// turns it off.
+pub fn Monitor.cancel_drain_request(edit self) { @drain_request = none }
 
 // Returns what the scans have found so far. It sends nothing on the bus.
 pub fn Monitor.service_record(self) -> ServiceRecord {
