@@ -274,7 +274,7 @@ pub fn Monitor.scan(edit self) uses protocol.Bus {
   }
 
   @read_and_balance()
-  if @drain_request is some(request) and request.is_met(@cells) { @drain_request = none }
+  @drain_request = requests.unless_met(@drain_request, @cells)
   @wear.note_scan(@cells, @samples, @second_samples, @limits)
   spells.note_scan(edit @wire_spells[..], @cells)
 }
@@ -304,7 +304,8 @@ fn Monitor.read_and_balance(edit self) {
 
   if @cells.any(cell => cell.reading is :invalid(_)) { return }
   if @has_unlisted_cells or not @is_fresh(Bus.now()) { return }
-  @planner.choose(edit @cells[..], @samples, @second_samples, @limits, @heat)
+  requested = requests.unless_met(@drain_request, @cells)?.cell
+  @planner.choose(edit @cells[..], @samples, @second_samples, @limits, @heat, requested)
   if @cells.any(cell => cell.is_draining) {
     @link.drain(@cells)
     @quiet_at = Bus.now() + protocol.drain_timeout

@@ -26,6 +26,7 @@ pub fn Planner.new(cell_count: Size, chip_count: Size) -> Planner {
 // Goes through the cells from the fullest down, and marks each one for draining unless a neighbor
 // is marked or its board has no heat to spare. A tie goes to the cell nearer the negative end.
 // Since either conversion may be wrong, a cell has to be above the lowest by the margin in both.
+// The requested cell goes first, and doesn't have to be above `drain_above`.
 pub fn Planner.choose(
   edit self,
   edit all_cells: [Cell],
@@ -33,9 +34,11 @@ pub fn Planner.choose(
   second_samples: [Sample?],
   limits: Limits,
   heat: Heat,
+  requested: Size?,
 ) {
   require @ranks.size == all_cells.size, @heat_left.size == samples.size == second_samples.size
   require every cell in all_cells { cell.chip < samples.size }
+  require if requested is some(at) { at < all_cells.size }
   proved require every cell in all_cells { not cell.is_draining }
   claim spares_lowest(all_cells, limits)
   claim is_borne_out(all_cells, samples, limits) and is_borne_out(all_cells, second_samples, limits)
@@ -61,6 +64,8 @@ pub fn Planner.choose(
     @ranks[at] = ((full_scale - voltage(cell)) << place_bits) + at
   }
 
+  // This ranks it as if it read full scale, which no cell here does.
+  if requested is some(at) { @ranks[at] = at }
   sorted.sort_unstable(edit @ranks[..], (a, b) => a < b)
   for rank in @ranks {
     invariant every chip in 0..samples.size {
@@ -71,7 +76,8 @@ pub fn Planner.choose(
 
     at = rank & ((1 << place_bits) - 1)
     cell = all_cells.get(at) else panic("a rank holds a cell's place")
-    if voltage(cell) <= threshold { break }
+    if voltage(cell) <= threshold and at != requested { break }
+    if voltage(cell) <= lowest + limits.margin { continue }
     if link.voltage_in(samples, cell) <= first_lowest + limits.margin { continue }
     if link.voltage_in(second_samples, cell) <= second_lowest + limits.margin { continue }
     if is_draining(all_cells, at - 1) or is_draining(all_cells, at + 1) { continue }

@@ -21,9 +21,14 @@ fn Board.sample(self) -> Sample {
   sample
 }
 
-fn chosen(boards: [Board], heat: Heat = three_resistors, limits: Limits = lifepo4) -> List<Int> {
+fn chosen(
+  boards: [Board],
+  heat: Heat = three_resistors,
+  limits: Limits = lifepo4,
+  requested: Size? = none,
+) -> List<Int> {
   samples = boards.map<Sample?>(it => it.sample())
-  chosen_from(boards, samples, samples, heat, limits)
+  chosen_from(boards, samples, samples, heat, limits, requested)
 }
 
 fn chosen_from(
@@ -32,6 +37,7 @@ fn chosen_from(
   second: [Sample?],
   heat: Heat,
   limits: Limits,
+  requested: Size? = none,
 ) -> List<Int> {
   var all_cells = List<Cell>()
   for chip, each_board in boards {
@@ -39,7 +45,7 @@ fn chosen_from(
   }
 
   var planner = Planner(all_cells.size, boards.size)
-  planner.choose(edit all_cells[..], first, second, limits, heat)
+  planner.choose(edit all_cells[..], first, second, limits, heat, requested)
   List.filled_by(all_cells.size, i => i).filter(i => all_cells[i].is_draining)
 }
 
@@ -105,7 +111,7 @@ test resistors_at {
 }
 
 // Follows the rules as they're worded, one choice at a time, in volts and watts.
-fn plain_choice(boards: [Board], heat: Heat, limits: Limits) -> List<Int> {
+fn plain_choice(boards: [Board], heat: Heat, limits: Limits, requested: Size? = none) -> List<Int> {
   var voltages = List<Int>(), owners = List<Int>()
   for owner, each_board in boards {
     for reading in each_board.readings {
@@ -127,13 +133,13 @@ fn plain_choice(boards: [Board], heat: Heat, limits: Limits) -> List<Int> {
       coolness = ((hot - F64(celsius)) / (hot - warm)).clamp(0.0, 1.0)
       share = if celsius < -40 { 0.0 } else { coolness }
       used = picked.filter(other => owners[other] == owners[i]).sum(other => watts[other])
-      voltages[i] > limits.drain_above
+      (voltages[i] > limits.drain_above or i == requested)
         and voltages[i] > lowest + limits.margin
         and picked.all(other => (other - i).abs() > 1)
         and used + watts[i] <= share * F64(heat.board_milliwatts) / 1000.0
     })
 
-    best = candidates.min_by(i => (-voltages[i], i)) else return picked.sorted()
+    best = candidates.min_by(i => (i != requested, -voltages[i], i)) else return picked.sorted()
     picked.push(best)
   }
 }
@@ -166,6 +172,19 @@ test "it agrees with other chemistries, resistors and temperatures too" (seed: I
   })
 
   expect chosen(boards, heat, limits) == plain_choice(boards, heat, limits)
+}
+
+test "and whichever cell is requested" (seed: Int) {
+  var rng = random.new(seed)
+  heat = Heat { resistor_ohms: 33, board_milliwatts: u16(rng.below(2000)) }
+  boards = List.filled_by(1 + rng.below(3), _ => {
+    voltages = List<Millivolts>.filled_by(1 + rng.below(12), _ => 3360 + 5 * rng.below(16))
+    board(voltages, i8(rng.below(80)))
+  })
+
+  for cell in 0..boards.sum(it => it.readings.size) {
+    expect chosen(boards, heat, lifepo4, cell) == plain_choice(boards, heat, lifepo4, cell)
+  }
 }
 
 test "whatever the limits are, an overcharged cell is drained" (drawn: Limits) {

@@ -7,8 +7,11 @@ import ./cells { Cell }
 
 pub data DrainRequest { cell: Size, target: Millivolts }
 
-pub fn DrainRequest.is_met(self, all_cells: [Cell]) -> Bool {
-  require @cell < all_cells.size
+// Returns the request, unless its cell has a valid reading at or below the target.
+pub fn unless_met(request: DrainRequest?, all_cells: [Cell]) -> DrainRequest? {
+  require if request is some(asked) { asked.cell < all_cells.size }
 
-  all_cells[@cell].reading is :valid(millivolts) and millivolts <= @target
+  asked = try request
+  is_met = all_cells[asked.cell].reading is :valid(millivolts) and millivolts <= asked.target
+  if is_met { none } else { asked }
 }

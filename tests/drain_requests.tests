@@ -1,6 +1,7 @@
 // Asks for one cell to be drained down to a target, as an agent does after fitting a new one.
 
-import cellchain { DrainRequest, NotInLayout, TargetOutsideLimits }
+import cellchain { DrainRequest, Heat, Monitor, NotInLayout, TargetOutsideLimits }
+import cellchain/protocol { Bus }
 import cellchain/simulator { Battery }
 import ./trials { Trial }
 
@@ -75,4 +76,140 @@ test "it doesn't while its own cell has none" {
 
   for _ in 0..3 { _ = trial.scan() }
   expect trial.monitor.drain_request == standing
+}
+
+// Returns the cells whose resistors are on after the scan.
+fn Trial.next_drains(edit self) -> List<Int> {
+  _ = @scan()
+  @rig.battery.draining()
+}
+
+test "a requested cell is drained below the voltage where draining starts" {
+  var trial = starting_at(with_new_cell)
+  expect trial.next_drains() == []
+  bytes_moved = trial.rig.battery.bytes_moved
+  trial.monitor.request_drain(cell: 2, target: 3300)
+  expect trial.rig.battery.bytes_moved == bytes_moved
+  expect trial.scan()
+  expect trial.rig.battery.draining() == [2]
+  expect trial.monitor.diagnose() == [:good, :good, :good, :good]
+  expect trial.monitor.drain_request == standing
+}
+
+test "it comes down to its target, and no further" {
+  var trial = with_request()
+  trial.rig.battery.cells[2].amp_hours = 1.0
+  while trial.rig.battery.time < 1h { _ = trial.scan() }
+  expect trial.monitor.drain_request is none and trial.rig.battery.draining() == []
+  expect trial.monitor.cells.map(cell => cell.reading)
+    == [:valid(3250), :valid(3250), :valid(3300), :valid(3250)]
+}
+
+test "a request that has ended doesn't come back" {
+  var trial = with_request()
+  trial.scan_at([3250, 3250, 3301, 3250])
+  expect trial.rig.battery.draining() == [2]
+  for millivolts in [3300, 3380] {
+    trial.scan_at([3250, 3250, millivolts, 3250])
+    expect trial.rig.battery.draining() == [] and trial.monitor.drain_request is none
+  }
+}
+
+fn drained_with(board_milliwatts: u16) -> List<Int> {
+  var trial = starting_at([3500, 3250, 3380, 3250])
+  heat = Heat { resistor_ohms: 33, board_milliwatts }
+  trial.monitor = with Bus = edit trial.rig { Monitor([4], cellchain.lifepo4, heat) }
+  trial.monitor.request_drain(cell: 2, target: 3300)
+  drained = trial.next_drains()
+  trial.monitor.cancel_drain_request()
+  expect trial.next_drains() == [0]
+  drained
+}
+
+test drained_with {
+  1300 => [0, 2]
+  500  => [2]
+}
+
+test "only the latest request that was accepted counts" {
+  var trial = starting_at([3380, 3250, 3380, 3250])
+  trial.monitor.request_drain(cell: 2, target: 3300)
+  trial.monitor.request_drain(cell: 0, target: 3320)
+  for cell in [4, -1] {
+    expect trial.monitor.request_drain(cell, 3300) fails NotInLayout {}
+  }
+
+  for target in [2499, 3651] {
+    expect trial.monitor.request_drain(2, target) fails TargetOutsideLimits {}
+  }
+
+  expect trial.next_drains() == [0]
+  trial.monitor.request_drain(cell: 0, target: 3650)
+  expect trial.next_drains() == []
+  expect trial.monitor.drain_request is none
+}
+
+test "a request waits for a broken wire to be mended" {
+  var trial = with_request()
+  trial.rig.battery.chips[0].wires[3] = :broken
+  expect trial.next_drains() == []
+  expect trial.monitor.drain_request == standing
+  trial.rig.battery.chips[0].wires[3] = :sound
+  trial.monitor.report_wire_mended(chip: 0, wire: 3)
+  expect trial.next_drains() == [2]
+}
+
+test "ordinary balancing can still drain a cell that's below its target" {
+  var trial = starting_at([3250, 3250, 3450, 3250])
+  trial.monitor.request_drain(cell: 2, target: 3500)
+  expect trial.next_drains() == [2]
+  expect trial.monitor.drain_request is none
+}
+
+test "but such a cell doesn't go ahead of a fuller neighbor" {
+  var trial = starting_at([3250, 3550, 3450, 3250])
+  trial.monitor.request_drain(cell: 2, target: each(3450, 3500))
+  expect trial.next_drains() == [1]
+}
+
+test "a request outlasts a repair and a load, and isn't saved" {
+  var trial = with_request()
+  trial.monitor.report_cell_replaced(2)
+  bytes = trial.monitor.save_record()
+  trial.monitor.load_record(bytes)
+  expect trial.monitor.drain_request == standing
+  expect trial.next_drains() == [2]
+
+  var restarted = Trial(trial.rig.battery)
+  expect restarted.monitor.save_record() == bytes
+  restarted.monitor.load_record(bytes)
+  expect restarted.monitor.drain_request is none
+  for _ in 0..3 { expect restarted.next_drains() == [] }
+}
+
+fn drained_while_it_stands(voltages: [Int]) -> List<Int> {
+  var trial = with_request()
+  trial.scan_at(voltages)
+  expect trial.monitor.drain_request == standing
+  trial.rig.battery.draining()
+}
+
+test drained_while_it_stands {
+  [3250, 3600, 3380, 3600] => [2]
+  [3380, 3380, 3380, 3380] => []
+  [3390, 3500, 3380, 3390] => [1]
+  [3365, 3500, 3380, 3390] => [1]
+  [3364, 3500, 3380, 3390] => [2]
+  [3250, 3250, 3700, 3250] => [2]
+  [2500, 3250, 3380, 3250] => [2]
+  [2499, 3250, 3380, 3250] => []
+  [5000, 3250, 3380, 3250] => []
+}
+
+test "a request waits for its board to cool" {
+  var trial = with_request()
+  trial.rig.battery.chips[0].celsius = 80.0
+  expect trial.next_drains() == []
+  trial.rig.battery.pass_time(5m)
+  expect trial.next_drains() == [2]
 }
