@@ -1,9 +1,10 @@
 // Asks for one cell to be drained down to a target, as an agent does after fitting a new one.
 
 import cellchain { DrainRequest, Heat, Monitor, NotInLayout, TargetOutsideLimits }
+import random
 import cellchain/protocol { Bus }
 import cellchain/simulator { Battery }
-import ./trials { Trial }
+import ./trials { Flicker, Ripple, Trial }
 
 const with_new_cell: List<Int> = [3250, 3250, 3380, 3250]
 const standing: DrainRequest = DrainRequest { cell: 2, target: 3300 }
@@ -212,4 +213,37 @@ test "a request waits for its board to cool" {
   expect trial.next_drains() == []
   trial.rig.battery.pass_time(5m)
   expect trial.next_drains() == [2]
+}
+
+test "a ripple can end a request early" {
+  var trial = with_request()
+  trial.rig.ripple = Ripple { millivolts: 50.0 }
+  for _ in 0..30 { trial.scan_at([3250, 3250, 3340, 3250]) }
+  expect trial.monitor.drain_request is none
+}
+
+// The twin is never asked for anything.
+test "a request that's met or canceled makes no difference to a scan" (seed: Int) {
+  var rng = random.new(seed)
+  var trial = Trial(Battery([4, 3], 3500.0)), twin = Trial(Battery([4, 3], 3500.0))
+  for _ in 0..30 {
+    trial.monitor.request_drain(rng.below(7), 3300 + 50 * rng.below(7))
+    if rng.chance(0.3) { trial.monitor.cancel_drain_request() }
+    voltages = List.filled_by(7, _ => 3300 + 50 * rng.below(7))
+    flicker = Flicker { wire: rng.below(5), conversion: rng.below(20) }
+    twin.rig = trial.rig
+    trial.scan_at(voltages, flicker)
+    twin.scan_at(voltages, flicker)
+    if trial.monitor.drain_request is not none { continue }
+    expect trial.monitor.cells == twin.monitor.cells
+    expect trial.rig.transfers == twin.rig.transfers
+    expect trial.rig.battery.draining() == twin.rig.battery.draining()
+  }
+}
+
+test "the last of 12,000 cells can be requested" {
+  var trial = Trial(Battery(List<protocol.CellCount>.filled(1000, 12), 3380.0))
+  trial.rig.battery.cells[0].millivolts = 3250.0
+  trial.monitor.request_drain(cell: 11_999, target: 3300)
+  expect trial.next_drains() == [11_999]
 }

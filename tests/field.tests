@@ -104,6 +104,49 @@ test "no run of faults does harm, and the driver recovers" (
   run_faults(small_site, steps, seed)
 }
 
+// The program makes or cancels a request before some of the scans.
+fn run_faults_with_requests(site: Site, steps: [(Event, Level)], seed: Int) {
+  limits = site.chemistry.limits
+  var battery = site.unbalanced_battery(seed), rng = random.new(seed)
+  site.inflict(:switch_load(rng.below(16)), edit battery)
+  var monitor = with Bus = edit battery { site.new_monitor() }
+  var standing: cellchain.DrainRequest? = none
+  for (event, delay) in steps {
+    site.inflict(if rng.chance(0.3) { :repair } else { event }, edit battery)
+    if rng.chance(0.5) {
+      (cell, target) = (rng.below(battery.cells.size), limits.highest - rng.below(600))
+      monitor.request_drain(cell, target)
+      standing = cellchain.DrainRequest { cell, target }
+    } else if rng.chance(0.2) {
+      monitor.cancel_drain_request()
+      standing = none
+    }
+
+    _ = scan_and_judge(site, edit battery, edit monitor)
+    if standing is some(request) and monitor.cells[request.cell].reading is :valid(millivolts) {
+      if millivolts <= request.target { standing = none }
+    }
+
+    expect monitor.drain_request == standing
+    for at, cell in monitor.cells {
+      if cell.is_draining and at != standing?.cell {
+        expect cell.reading is :valid(millivolts) and millivolts > limits.drain_above
+      }
+    }
+
+    battery.pass_time(100ms * delay)
+  }
+}
+
+test "nor does a request to drain, whatever faults it meets" (
+  site: Site,
+  steps: List<(Event, Level)>,
+  seed: Int,
+) {
+  run_faults_with_requests(site, steps, seed)
+  run_faults_with_requests(small_site, steps, seed)
+}
+
 test "a living cell that wasn't listed is never charged, whatever its chip's wires do" (
   site: Site,
   seed: Int,

@@ -183,3 +183,21 @@ test "no one conversion with an open wire gets a cell harmed, in any battery" (s
     }
   }
 }
+
+test "nor the lowest cell drained at a program's request" (seed: Int) {
+  var rng = random.new(seed)
+  for _ in 0..10 {
+    var trial = Trial(draw_close_battery(edit rng))
+    at = rng.below(trial.monitor.cells.size)
+    cell = trial.monitor.cells[at]
+    for _ in 0..10 {
+      trial.monitor.request_drain(at, target: 2500)
+      wire = cell.channel + rng.below(2)
+      _ = trial.scan(Flicker { chip: cell.chip, wire, conversion: rng.below(5) })
+      voltages = trial.rig.battery.cells.map(it => it.millivolts.round())
+      for drained in trial.rig.battery.draining() {
+        expect voltages.any(other => other < voltages[drained])
+      }
+    }
+  }
+}

@@ -304,6 +304,13 @@ test "a resistor that sticks doesn't get its cell blamed, even if a wire is brok
   expect trial.monitor.diagnose()[1] == :unmeasured(:stuck_resistor)
 }
 
+test "nor does it end a request, though it makes its cell read below the target" {
+  var trial = Trial(small_site)
+  trial.monitor.request_drain(cell: 2, target: 3500)
+  _ = trial.scan([(each(2..=10), :stick_resistor(2))])
+  expect trial.monitor.drain_request is not none
+}
+
 test "a chip that falls silent after the measuring loses its readings, and the one on each side" {
   var trial = Trial(small_site)
   expect not trial.scan([(10, :miss(1, :read_status, 3))])

@@ -182,3 +182,23 @@ test "cells of equal capacity are never called worn, however they're balanced" (
 
   expect trial.worn() == []
 }
+
+test "nor are they whatever a program asks to have drained" (seed: Int) {
+  var rng = random.new(seed)
+  var battery = Battery(draw_layout(edit rng), 0.0)
+  for edit cell in battery.cells {
+    lag = if rng.chance(0.7) { rng.below(20) } else { rng.below(400) }
+    cell = simulator.Cell { millivolts: F64(3640 - lag), amp_hours: 0.002 }
+  }
+
+  var trial = Trial(battery, Ripple { millivolts: F64(rng.below(51)) }, seed)
+  for _ in 0..4 {
+    for lift in [-300.0, 300.0] {
+      trial.monitor.request_drain(rng.below(trial.monitor.cells.size), 2900 + rng.below(500))
+      for _ in 0..rng.below(30) { _ = trial.scan() }
+      for edit cell in trial.rig.battery.cells { cell.millivolts += lift }
+    }
+  }
+
+  expect trial.worn() == []
+}

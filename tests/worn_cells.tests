@@ -112,6 +112,16 @@ test "nor is one whose resistor was stuck" {
   expect trial.worn() == [] and trial.monitor.diagnose()[1] == :weak
 }
 
+test "nor is one that a request took down" {
+  var trial = after_scans([[3500, 3500, 3500, 3300, 3500]])
+  trial.monitor.request_drain(cell: 1, target: 3130)
+  trial.rig.battery.cells[1].amp_hours = 0.01
+  trial.scan_at([3300, 3300, 3300, 3100, 3300])
+  for _ in 0..100 { _ = trial.scan() }
+  expect trial.monitor.drain_request is none
+  expect trial.worn() == [] and trial.monitor.diagnose()[1] == :weak
+}
+
 test "no cell is found worn while a wire is broken, but the marks are kept" {
   var trial = after_scans([[3500, 3500, 3500, 3500]])
   trial.rig.battery.chips[0].wires[0] = :broken
