@@ -115,6 +115,10 @@ pub unique type Monitor {
   }
   // An unlisted cell is never forgotten.
   claim every method { @has_unlisted_cells or not old @has_unlisted_cells }
+  // A repair or a load leaves a request standing.
+  claim every method except [scan, request_drain, cancel_drain_request] {
+    @drain_request == old @drain_request
+  }
   // Only a reported repair or a load takes an entry out of the service record, or lowers its
   // numbers.
   claim every method except [report_cell_replaced, load_record] {
@@ -137,6 +141,8 @@ pub fn Monitor.new(
     result.link.cells_per_chip == cells_per_chip
       and (result.limits, result.heat, result.timing) == (limits, heat, timing)
   }
+
+  claim if succeeds { result.drain_request is none }
 
   // Until the first scan, no reading is valid, and any resistor may be on.
   claim if succeeds {
@@ -260,6 +266,11 @@ pub fn Monitor.scan(edit self) uses protocol.Bus {
 
   claim Link.drain called or @cells.all(cell => not cell.is_draining)
 
+  // A request ends just when it's met, and then the scan that ends it gives its cell no favor.
+  claim requests.follows_rules(old @drain_request, @drain_request, @cells)
+  claim every Planner.choose(requested: favored) returned _ { favored == @drain_request?.cell }
+  claim requests.drains_no_further(old @drain_request, @cells, @limits)
+
   // However long the chain is, and whatever goes wrong, that's at most a pause and five conversions
   // of six transfers each, three tries at confirming the pause, and one write.
   claim Bus.transfer.calls.size <= 40
@@ -281,6 +292,12 @@ pub fn Monitor.scan(edit self) uses protocol.Bus {
 
 fn Monitor.read_and_balance(edit self) {
   claim balance.keeps_heat_limits(@cells, @samples, old @limits, old @heat)
+  claim every Bus.transfer(request, _) returned _ {
+    if switches.is_drain(request) {
+      switches.spares_neighbors(request, @link.cells_per_chip)
+        and switches.spares_lowest(request, @cells)
+    }
+  }
 
   for edit cell in @cells { cell.is_draining = false }
   has_timed_out = Bus.now() >= @quiet_at
@@ -347,6 +364,20 @@ pub fn Monitor.diagnose(self) -> List<Diagnosis> {
 // in millivolts. This replaces any standing request, and sends nothing on the bus.
 pub fn Monitor.request_drain(edit self, cell: Int, target: Int)
     fails NotInLayout | TargetOutsideLimits {
+  claim if not (0 <= cell < @cells.size) {
+    fails NotInLayout
+  } else if target < @limits.lowest or target > @limits.highest {
+    fails TargetOutsideLimits
+  } else {
+    succeeds
+      and @drain_request is some(request)
+      and request.cell == cell
+      and request.target == target
+  }
+
+  claim if fails { identical(self, old self) }
+  claim identical(self, Monitor { ..old self, drain_request: @drain_request })
+
   if not (0 <= cell < @cells.size) { fail NotInLayout {} }
   if not (@limits.lowest <= target <= @limits.highest) { fail TargetOutsideLimits {} }
   @drain_request = DrainRequest { cell, target }
@@ -354,7 +385,11 @@ pub fn Monitor.request_drain(edit self, cell: Int, target: Int)
 
 // This sends nothing on the bus, so a resistor that's on stays on until the next scan or its timer
 // turns it off.
-pub fn Monitor.cancel_drain_request(edit self) { @drain_request = none }
+pub fn Monitor.cancel_drain_request(edit self) {
+  claim identical(self, Monitor { ..old self, drain_request: none })
+
+  @drain_request = none
+}
 
 // Returns what the scans have found so far. It sends nothing on the bus.
 pub fn Monitor.service_record(self) -> ServiceRecord {

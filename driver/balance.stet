@@ -44,6 +44,17 @@ pub fn Planner.choose(
   claim is_borne_out(all_cells, samples, limits) and is_borne_out(all_cells, second_samples, limits)
   claim keeps_neighbors_apart(all_cells)
   claim keeps_heat_limits(all_cells, samples, limits, heat)
+  claim every at, cell in all_cells {
+    if cell.is_draining and at != requested {
+      cell.reading is :valid(millivolts) and millivolts > limits.drain_above
+    }
+  }
+
+  // No other cell takes the requested one's turn, or its heat.
+  spec is_due = requested is some(at)
+    and could_drain_alone(at, old all_cells, samples, second_samples, limits, heat)
+
+  claim if is_due and requested is some(at) { all_cells[at].is_draining }
   claim every i in 0..all_cells.size {
     all_cells[i] == Cell { ..old all_cells[i], is_draining: all_cells[i].is_draining }
   }
@@ -61,20 +72,31 @@ pub fn Planner.choose(
   }
 
   for at, cell in all_cells {
+    invariant every done in 0..at { place_of(@ranks[done]) == done }
+
     @ranks[at] = ((full_scale - voltage(cell)) << place_bits) + at
   }
 
-  // This ranks it as if it read full scale, which no cell here does.
-  if requested is some(at) { @ranks[at] = at }
-  sorted.sort_unstable(edit @ranks[..], (a, b) => a < b)
-  for rank in @ranks {
+  spec allowances = @heat_left
+
+  // The requested cell goes to the front, and is left out of the sort.
+  if requested is some(at) { @ranks.swap(0, at) }
+  sorted.sort_unstable(edit @ranks[Int(requested is not none)..], (a, b) => a < b)
+  prove if requested is some(at) { place_of(@ranks[0]) == at }
+  for turn, rank in @ranks {
+    invariant if turn == 0 {
+      all_cells == old all_cells and @heat_left == allowances
+    } else {
+      if is_due and requested is some(first) { all_cells[first].is_draining }
+    }
+
     invariant every chip in 0..samples.size {
       @heat_left[chip] >= 0
         and board_heat(all_cells, chip, limits) + @heat_left[chip]
           <= heat_limit(samples[chip], heat)
     }
 
-    at = rank & ((1 << place_bits) - 1)
+    at = place_of(rank)
     cell = all_cells.get(at) else panic("a rank holds a cell's place")
     if voltage(cell) <= threshold and at != requested { break }
     if voltage(cell) <= lowest + limits.margin { continue }
@@ -90,12 +112,19 @@ pub fn Planner.choose(
   }
 }
 
+fn place_of(rank: Int) -> Int { rank & ((1 << place_bits) - 1) }
+
 // Returns none unless every cell's voltage is known, and none is under its limit. Matching the
 // others to such a cell would only empty the battery.
 fn lowest_voltage(all_cells: [Cell], limits: Limits) -> Millivolts? {
   claim if result is some(lowest) {
-    all_cells.all(cell => cell.reading is :valid(_))
+    all_cells.all(cell => cell.reading is :valid(it) and it >= lowest)
       and all_cells.any(cell => cell.reading == :valid(lowest))
+  }
+
+  claim if result is none {
+    all_cells.is_empty()
+      or not all_cells.all(cell => cell.reading is :valid(it) and limits.lowest <= it < full_scale)
   }
 
   var lowest: Millivolts? = none
@@ -116,6 +145,7 @@ fn voltage(cell: Cell) -> Millivolts {
 fn lowest_in(samples: [Sample?], all_cells: [Cell]) -> Millivolts {
   require every cell in all_cells { cell.chip < samples.size }
   claim result == full_scale or all_cells.any(cell => link.voltage_of(cell, samples) == result)
+  claim all_cells.all(cell => link.voltage_of(cell, samples) is some(it) and it >= result)
 
   var lowest: Millivolts = full_scale
   for cell in all_cells { lowest = min(lowest, link.voltage_in(samples, cell)) }
@@ -154,12 +184,41 @@ pub spec fn spares_lowest(all_cells: [Cell], limits: Limits) -> Bool {
 // This conversion found another cell lower than each one that's drained, by more than the margin.
 pub spec fn is_borne_out(all_cells: [Cell], samples: [Sample?], limits: Limits) -> Bool {
   every cell in all_cells {
-    if cell.is_draining {
-      link.voltage_of(cell, samples) is some(millivolts) and any other in all_cells {
-        link.voltage_of(other, samples) is some(lower) and lower + limits.margin < millivolts
-      }
-    }
+    if cell.is_draining { is_above_another(cell, all_cells, samples, limits) }
   }
+}
+
+spec fn is_above_another(
+  cell: Cell,
+  all_cells: [Cell],
+  samples: [Sample?],
+  limits: Limits,
+) -> Bool {
+  link.voltage_of(cell, samples) is some(millivolts) and any other in all_cells {
+    link.voltage_of(other, samples) is some(lower) and lower + limits.margin < millivolts
+  }
+}
+
+// Every cell was read, none is under its limit or off the scale, this one is above another by the
+// margin however it's measured, and its board has heat for one resistor.
+spec fn could_drain_alone(
+  at: Int,
+  all_cells: [Cell],
+  samples: [Sample?],
+  second_samples: [Sample?],
+  limits: Limits,
+  heat: Heat,
+) -> Bool {
+  cell = all_cells.get(at) else return false
+  :valid(millivolts) = cell.reading else return false
+  all_cells.all(other => other.reading is :valid(it) and limits.lowest <= it < full_scale)
+    and all_cells.any(
+      other => other.reading is :valid(lower) and lower + limits.margin < millivolts
+    )
+    and is_above_another(cell, all_cells, samples, limits)
+    and is_above_another(cell, all_cells, second_samples, limits)
+    and samples.get(cell.chip) is some(some(sample))
+    and peak_heat(cell, limits) <= allowance(sample.celsius, heat)
 }
 
 pub spec fn keeps_neighbors_apart(all_cells: [Cell]) -> Bool {

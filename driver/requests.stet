@@ -4,6 +4,7 @@ must only panic explicitly
 
 import ../protocol { Millivolts }
 import ./cells { Cell }
+import ./settings { Limits }
 
 pub data DrainRequest { cell: Size, target: Millivolts }
 
@@ -14,4 +15,23 @@ pub fn unless_met(request: DrainRequest?, all_cells: [Cell]) -> DrainRequest? {
   asked = try request
   is_met = all_cells[asked.cell].reading is :valid(millivolts) and millivolts <= asked.target
   if is_met { none } else { asked }
+}
+
+// A scan ends a request if its cell reads at or below the target, and otherwise leaves it alone.
+pub spec fn follows_rules(earlier: DrainRequest?, later: DrainRequest?, all_cells: [Cell]) -> Bool {
+  has_ended = earlier is some(request)
+    and all_cells.get(request.cell)?.reading is some(:valid(millivolts))
+    and millivolts <= request.target
+  if has_ended { later is none } else { later == earlier }
+}
+
+// A cell that's too low for ordinary balancing is only drained on request, and above the target.
+pub spec fn drains_no_further(request: DrainRequest?, all_cells: [Cell], limits: Limits) -> Bool {
+  every at, cell in all_cells {
+    if cell.is_draining
+        and cell.reading is :valid(millivolts)
+        and millivolts <= limits.drain_above {
+      request is some(asked) and asked.cell == at and millivolts > asked.target
+    }
+  }
 }
