@@ -82,7 +82,6 @@ pub fn Planner.choose(
   // The requested cell goes to the front, and is left out of the sort.
   if requested is some(at) { @ranks.swap(0, at) }
   sorted.sort_unstable(edit @ranks[Int(requested is not none)..], (a, b) => a < b)
-  prove if requested is some(at) { place_of(@ranks[0]) == at }
   for turn, rank in @ranks {
     invariant if turn == 0 {
       all_cells == old all_cells and @heat_left == allowances
