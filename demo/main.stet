@@ -30,6 +30,10 @@ fn print_report(title: Str, monitor: Monitor) {
     :refused(reason) => "  Charging is refused: {reason}."
   })
 
+  if monitor.drain_request is some(request) {
+    Console.print("  Cell {request.cell} is to be drained down to {request.target} mV.")
+  }
+
   Console.print("  Service record:")
   for line in "{monitor.service_record()}".lines() { Console.print("    {line}") }
   Console.print("")
@@ -75,4 +79,14 @@ fn main() {
   monitor.load_record(stored)
   battery.charging_amps = 2.5
   visit("At midday, after a night's load and a restart", 6h, edit monitor, edit battery)
+
+  // By evening the others are near 3250 mV. The new cell is fuller, but too low to be balanced.
+  battery.charging_amps = -2.5
+  with Bus = edit battery { run(edit monitor, 4h) }
+  battery.charging_amps = 0.0
+  battery.cells[10] = Cell { millivolts: 3380.0 }
+  monitor.report_cell_replaced(10)
+  monitor.request_drain(cell: 10, target: 3300)
+  visit("With cell 10 replaced by a fuller one", 1s, edit monitor, edit battery)
+  visit("After two days at rest, when the request has ended", 48h, edit monitor, edit battery)
 }
