@@ -85,3 +85,78 @@ Two slips were made in a scratch copy, and every claim was still proved. The tes
 README.md now says that these parts are only tested.
 - The scan dropped the planner's choice whenever a request stood, so a requested cell was never drained.
 - The wire test was given its two conversions the wrong way round, so it blamed the wrong wires.
+
+## 2027-01-08, a second review, at 4814e26
+This looked where the first review didn't, with the same settings. It found one small bug, which
+changes a diagnosis but not what's drained or charged. The first review's two bugs are still open.
+The first three items for the owner could matter more on a site than this bug does.
+
+### Bug
+**3. Beside a dead cell, a flickering wire moves a valid reading by 100 mV, with every other wire sound.**
+This has the same effect as bug 1, but needs no second bad wire.
+- **Input:** The cells are at 3300, 100, 3100, 3300, and wire 2 has 1 kΩ, which passes. Scan with that
+  wire open for just the last conversion. Scan again, with it open for just the first.
+- **Right answer:** Cell 2 is unmeasured, or reads within 25 mV of 3100 and is still `weak`. That's
+  the limit in "What can mislead a scan", which makes no exception for a dead cell.
+- **What it did:** Cell 2 had a valid reading of 3200, and was `good`. With cell 1 at 101 in place of
+  100, the cells were `unsteady`, as they should be.
+
+### For the owner to decide
+Each of these was seen. They follow the rules as written, or need hardware that strays from
+protocol.stet.
+
+**Likeliest to matter**
+- **Swapping two cells can get the good ones called worn, though both swaps are reported.** Start at
+  3500, with 30 Ah in cells 1 and 2 and 50 Ah in the others. Draw 10 A until cells 0 and 3 are at 3200.
+  Swap cells 1 and 2 for new ones at 3380, let one scan run, and report both. Cells 0 and 3, which
+  nobody touched, were `worn` by 180 mV, with advice to replace them, and stayed so once charged.
+  Reporting before that scan left the record empty. But reporting early can fail too: a cell that was
+  reported at 3500, scanned, and then swapped for one at 3300 left the new cell `worn` once it ran down.
+  README.md doesn't say that no scan may come between a swap and its report.
+- **One worn cell can hide another.** Cells of 50, 50, 30 and 25 Ah start at 3100, 3100, 2834, 2700.
+  Each day has six hours of 10 A, switched by `charging()`, and then a load of 2.5 A until cell 0 is at
+  3100. In 40 days only cell 3 was found worn, though cell 2 ended 331 mV below the median. With cell 3
+  at 50 Ah, cell 2 was found on the first night. So an agent who goes by the record brings one cell too few.
+- **Noise after the last chip's reply can stop the charger until a new Monitor is made.** With random
+  bytes where no chip is sending, a sound battery was refused for unlisted cells after 11 to 77 hours,
+  in eight runs of eight. Every cell was still `good`, and it stayed refused once the noise had gone.
+  A single reply that ended `ff ff 00 00 00`, as when a line drops low, did the same. protocol.stet says
+  that an idle line reads `ff`, but a comment in driver/link.stet expects an open one to read noise.
+  The simulator's noise never touches those bytes.
+
+**Charging and draining**
+- **A broken thermometer can keep the charger off, and nothing names it.** At 3450, 3450, 3700, 3450,
+  nothing was drained in 72 hours at rest. The only advice was to check that the charger has stopped.
+- **A resistor that never comes on isn't noticed.** With a chip that missed every drain command for a
+  day, a cell 150 mV ahead lost nothing, and was still shown as draining and `good`.
+- **The charger is switched very often near full,** since there's no hysteresis. From 3500, 3500, 3640,
+  3500 at 5 A, the answer changed 121 times in an hour, or 1546 with ±50 mV of ripple. That would wear a relay.
+- **One cell at 2499 stops the charger,** as NOTES.md says. With the others at 2700, its advice was to
+  wait for balancing, which drains nothing then. Only `flat` mentions a supervised recharge.
+- **A long chain bears little noise.** With the simulator's `noise` at 0.01, 202 of 1000 scans refused on
+  16 chips, and 2 on two chips. At 0.03, it was 917 and 21. Also, a chip that misses one `measure` and two
+  `read_cells` gets `no_answer`, though it answers the third try.
+
+**Readings and settings**
+- **A steady end wire widens the error of a flickering wire next to it.** At 3300, 3100, 3300, 3300,
+  wire 0 has 900 Ω, and wire 1 has 700 Ω and flickers as in bug 3. Cells 0 and 1 read 3230 and 3170, the
+  weak cell was `good`, and a request ended 70 mV early. README.md's 50 mV for each kΩ covers this only if
+  it's meant for an end wire that never opens. The tests allow it just for one that does.
+- **Any `settle` is accepted.** At 0 to 19 ms, half the scans of a draining battery refused charging. At
+  10 ms, its cells were `unsteady`, with advice to check sound wires. README.md gives no least time.
+- **A `lowest` under 500 is accepted.** With it at 250, a cell at 300 was `dead`, yet charged.
+- **A layout in the wrong order reads as dead cells.** Chips of 8 and 4, listed as 4 and 8, gave "dead
+  cell: replace it" four times. The refusal named a low cell, and not the unlisted ones.
+- **A clock that wraps can hide a stuck resistor.** With `now` as 32 bits of microseconds, one that stuck
+  as the clock wrapped was never named in 100 hours. Charging was refused, but its cell lost 200 mV.
+
+### What else was tried, with nothing found
+- 2 million scans with noise, chip resets and cable cuts between transfers, waits up to 3 s late, and
+  program restarts. The voltages changed before each. No valid reading was stale or wrong, no wire or
+  resistor was blamed, the lowest cell and neighbors were spared, and no cell over its limit was charged.
+- Over a million chips with steady sound, loose and broken wires, and cells from -1 V to 5.6 V. No cell
+  of 1 V or more was misread or judged beside a broken wire, and no broken wire allowed charging. Wires
+  of up to 1 kΩ were only blamed on a chip with a reversed cell, as README.md warns.
+- A `now` that ticks in whole milliseconds, with ±50 mV at 100 Hz on two chips, and the benchmark.
+
+As the issue asked, what README.md calls proved wasn't checked again.
