@@ -4,7 +4,7 @@ import cellchain { Charging, Monitor }
 import random
 import cellchain/protocol { Bus, CellCount, Command, status_block_size }
 import cellchain/simulator { Battery }
-import ./sites { Site, small_site }
+import ./sites { Layout, Site, small_site }
 
 // What the line reads in place of a chip's status.
 type Stray = dropped_low | copy_of_previous | noise
@@ -17,13 +17,28 @@ type Rig {
   stray: Stray = :noise,
   place: Size,
   strays_left: Int = 0,
+
+  // One of the latest scan's replies, counted from 0, is made up from start to end.
+  forged: Int? = none,
+  replies: Int = 0,
+
+  // Whether any of that scan's replies had a block with a good CRC at `place`.
+  was_block_sent: Bool = false,
 }
 
 Rig is Bus {
   fn transfer(edit self, request: [u8], edit reply: [u8]) {
     with Bus = edit @battery { Bus.transfer(request, edit reply) }
+    is_status = request[0] == Command.read_status.code
+    if not reply.is_empty() {
+      if @forged == @replies { @forge(edit reply, is_status) }
+      @replies += 1
+    }
+
     start = @place * status_block_size
-    if request[0] != Command.read_status.code or reply.size <= start or @strays_left == 0 { return }
+    if not is_status or reply.size <= start { return }
+    if protocol.is_intact(reply[start..start + status_block_size]) { @was_block_sent = true }
+    if @strays_left == 0 { return }
     @strays_left -= 1
     bytes: List<u8> = match @stray {
       :dropped_low => [0xff, 0xff, 0x00, 0x00, 0x00]
@@ -38,16 +53,38 @@ Rig is Bus {
   fn now(self) -> Duration { @battery.time }
 }
 
+// Every block gets a good CRC, and often a believable count. Unused channels are left at 0, since a
+// voltage on one is meant to count for good.
+fn Rig.forge(edit self, edit reply: [u8], is_status: Bool) {
+  size = if is_status { status_block_size } else { protocol.cell_block_size }
+  for chip in 0..reply.size / size {
+    edit block = reply[chip * size..chip * size + size]
+    if @rng.chance(0.3) { block[0] = u8(@rng.below(256)) }
+    if is_status {
+      block.store_be16(1, u16(@rng.below(1 << @rng.below(17))))
+    } else {
+      block[1..].fill(0)
+      for channel in 0..@battery.chips[chip].wires.size - 1 {
+        block.store_be16(2 + 2 * channel, u16(@rng.below(5001)))
+      }
+    }
+
+    protocol.seal(edit block)
+  }
+}
+
 type Trial { rig: Rig, monitor: Monitor }
 
 // Stray bytes come after the last listed chip's status.
-fn Trial.new(take battery: Battery, listed: [CellCount]) -> Trial {
-  var rig = Rig { battery, place: listed.size, rng: random.new(1) }
+fn Trial.new(take battery: Battery, listed: [CellCount], seed: Int = 1) -> Trial {
+  var rig = Rig { battery, place: listed.size, rng: random.new(seed) }
   monitor = with Bus = edit rig { Site { ..small_site, layout: listed }.new_monitor() }
   Trial { rig, monitor }
 }
 
 fn Trial.scan(edit self) -> Charging {
+  @rig.replies = 0
+  @rig.was_block_sent = false
   @rig.battery.pass_time(1s)
   with Bus = edit @rig {
     @monitor.scan()
@@ -106,4 +143,58 @@ test "an unlisted chip stops the charger at once, and still does once its cable 
   expect trial.scan() == :refused(:unlisted_cells) and trial.monitor.has_unlisted_cells
   trial.rig.battery.cut_after = 1
   for _ in 0..100 { expect trial.scan() == :refused(:unlisted_cells) }
+}
+
+// These have a scan ask for the status more often, or end early.
+fn Battery.hinder_scan(edit self, listed: [CellCount], edit rng: random.Rng) {
+  for edit chip in @chips[..listed.size] {
+    if rng.chance(0.4) { chip.commands_to_miss.grow_by(rng.below(7), :read_status) }
+  }
+
+  @cells[rng.below(listed.sum())].is_resistor_stuck = rng.chance(0.3)
+}
+
+test "whatever one reply says, the next scan charges and drains as if it had never come" (
+  layout: Layout,
+  seed: Int,
+) {
+  var rng = random.new(seed)
+  site = Site { ..small_site, layout }
+  var trial = Trial(site.unbalanced_battery(seed), layout, seed)
+  _ = trial.scan()
+  draining = trial.rig.battery.draining()
+  for _ in 0..20 {
+    if rng.chance(0.5) { trial.rig.battery.hinder_scan(layout, edit rng) }
+    trial.rig.forged = rng.below(7)
+    _ = trial.scan()
+    trial.rig.forged = none
+    site.inflict(:repair, edit trial.rig.battery)
+    expect trial.scan() is :allowed_until(_) and trial.rig.battery.draining() == draining
+  }
+}
+
+test "an unlisted chip stops any scan that hears it, and every scan after one that it never missed" (
+  listed: Layout,
+  seed: Int,
+) {
+  var rng = random.new(seed)
+  site = Site { ..small_site, layout: listed }
+  for _ in 0..20 {
+    var battery = Battery(listed + [2], 3450.0)
+    battery.cells[0].millivolts = 3550.0
+    battery.hinder_scan(listed, edit rng)
+    misses = if rng.chance(0.5) { 0 } else { rng.below(4) }
+    battery.chips[listed.size].commands_to_miss = List.filled(misses, :read_status)
+    battery.cells[listed.sum()].is_resistor_stuck = rng.chance(0.3)
+    var trial = Trial(battery, listed)
+    charging = trial.scan()
+    if trial.rig.was_block_sent {
+      expect charging is :refused(_) and trial.monitor.cells.all(cell => not cell.is_draining)
+    }
+
+    if misses > 0 { continue }
+    site.inflict(:repair, edit trial.rig.battery)
+    trial.rig.battery.cut_after = listed.size
+    expect trial.scan() == :refused(:unlisted_cells) and trial.rig.battery.draining() == []
+  }
 }
