@@ -24,6 +24,8 @@ None.
     on the bus. Its memory doesn't grow with time.
 15. A request never causes a cell to be drained when it reads at or below the target.
 16. With no request standing, a scan does just what it would if none had ever been made.
+17. One stray reply never stops charging for more than a scan, unless it passes for a voltage on an
+    unused channel.
 
 ## Other rules
 - A cell's limits are voltages. One under its lower limit stops charging, so a battery that has been
@@ -55,8 +57,8 @@ None.
   reading is that one, or the cell is `unsteady` if they're over 25 mV apart.
 - A cell that looks dead on a chip with a bad wire is `obscured`, as are its neighbors on that chip,
   until the wire is mended.
-- Once a chip has answered from beyond the listed ones, or an unused channel has read over 500 mV,
-  charging is refused until a new Monitor is made.
+- A status that names a resistor which no chip has is ignored, as one with a bad CRC is.
+- Once an unused channel has read over 500 mV, charging is refused until a new Monitor is made.
 - A scan marks no cell, and finds none worn, if either plain conversion has a cell under 500 mV.
   Unlisted cells, and readings that are too old to charge on, don't stop it.
 - A cell keeps its mark while its chip is silent.

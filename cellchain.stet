@@ -73,8 +73,8 @@ pub unique type Monitor {
   // When the latest measurement began. No valid reading is older than this.
   pub readonly measured_at: Duration = 0s,
 
-  // Set once the chain has shown more chips than were listed, or a voltage on a channel that should
-  // be unused. It stays set, since a cell that has died looks just like no cell.
+  // Set once a chip that wasn't listed has answered twice in one scan, or a channel that should be
+  // unused has shown a voltage. It stays set, since a cell that has died looks just like no cell.
   pub readonly has_unlisted_cells: Bool = false,
 
   // The standing request, if there is one. It isn't part of the service record.
@@ -285,6 +285,9 @@ pub fn Monitor.scan(edit self) uses protocol.Bus {
   }
 
   @read_and_balance()
+
+  // One answer from beyond the last chip may have been stray bytes.
+  if @link.extra_answers >= 2 { @has_unlisted_cells = true }
   @drain_request = requests.unless_met(@drain_request, @cells)
   @wear.note_scan(@cells, @samples, @second_samples, @limits)
   spells.note_scan(edit @wire_spells[..], @cells)
@@ -320,7 +323,7 @@ fn Monitor.read_and_balance(edit self) {
   }
 
   if @cells.any(cell => cell.reading is :invalid(_)) { return }
-  if @has_unlisted_cells or not @is_fresh(Bus.now()) { return }
+  if @may_have_unlisted_cells() or not @is_fresh(Bus.now()) { return }
   requested = requests.unless_met(@drain_request, @cells)?.cell
   @planner.choose(edit @cells[..], @samples, @second_samples, @limits, @heat, requested)
   if @cells.any(cell => cell.is_draining) {
@@ -337,6 +340,7 @@ pub fn Monitor.charging(self) -> Charging uses protocol.Bus {
     and (result is :allowed_until(_))
       == (@cells.all(cell => charging.is_within_limits(cell, @limits))
         and not @has_unlisted_cells
+        and @link.extra_answers == 0
         and @measured_at <= now < @measured_at + @timing.max_age)
 
   claim if result is :allowed_until(end) { end == @measured_at + @timing.max_age }
@@ -344,7 +348,7 @@ pub fn Monitor.charging(self) -> Charging uses protocol.Bus {
 
   now = Bus.now()
   if charging.first_objection(@cells, @limits) is some(refusal) { return :refused(refusal) }
-  if @has_unlisted_cells { return :refused(:unlisted_cells) }
+  if @may_have_unlisted_cells() { return :refused(:unlisted_cells) }
   if not @is_fresh(now) { return :refused(:stale) }
   :allowed_until(@measured_at + @timing.max_age)
 }
@@ -466,6 +470,8 @@ pub fn Monitor.load_record(edit self, bytes: [u8]) fails LoadError {
   @wear = WearTracker(contents.gaps)
   @wire_spells = contents.wires
 }
+
+fn Monitor.may_have_unlisted_cells(self) -> Bool { @has_unlisted_cells or @link.extra_answers > 0 }
 
 // If the clock has gone back, nothing is known about the readings' age.
 fn Monitor.is_fresh(self, now: Duration) -> Bool {
@@ -595,9 +601,7 @@ fn reconcile(first: Millivolts, second: Millivolts, limits: Limits) -> Reading {
 // A cell with a broken wire can read nothing in a plain conversion. It shows once the inputs are
 // pulled up, since the chip's supply comes from the top of all its cells.
 fn Monitor.sees_unlisted_cells(self) -> Bool {
-  @link.has_extra_chip
-    or @has_voltage_on_unused_channel(@samples)
-    or @has_voltage_on_unused_channel(@tester.pulled_up)
+  @has_voltage_on_unused_channel(@samples) or @has_voltage_on_unused_channel(@tester.pulled_up)
 }
 
 fn Monitor.has_voltage_on_unused_channel(self, samples: [Sample?]) -> Bool {

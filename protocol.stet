@@ -61,7 +61,7 @@ pub const command_size = 1 + crc_size
 pub const switch_block_size = 2 + crc_size
 
 // A status block has the count of conversions that the chip has finished (u8, wrapping), and a bit
-// for each resistor that's carrying current (u16).
+// for each resistor that's carrying current (u16, whose top four bits are 0).
 pub const status_block_size = 3 + crc_size
 
 // A cell block has the count of conversions (u8), the board's temperature in Celsius (i8), and each

@@ -44,9 +44,8 @@ pub type Link {
   pub readonly cells_per_chip: List<CellCount>,
   pub readonly chips: List<Chip>,
 
-  // Set once a chip has answered from beyond the last one. It stays set, since a chip that misses a
-  // request looks just like no chip.
-  pub readonly has_extra_chip: Bool = false,
+  // How many replies since the latest pause began had a status from beyond the last chip.
+  pub readonly extra_answers: Size = 0,
 
   // When the first conversion since the latest pause began.
   first_conversion_at: Duration? = none,
@@ -76,9 +75,11 @@ pub fn Link.pause(edit self) -> Pause {
 
   claim @is_status_as_reported()
   claim before Link.read_status { last send(command) returned _ and command is :pause }
+  claim (@extra_answers > 0) == replies.has_heard(@chips.size)
   claim (result is :some_on) == @chips.any(chip => chip.conducting is some(bits) and bits != 0)
 
   @first_conversion_at = none
+  @extra_answers = 0
   for edit chip in @chips { chip.conducting = none }
   for attempt in 0..max_attempts {
     invariant @is_status_as_reported() and Bus.transfer.calls.size == 2 * attempt
@@ -87,7 +88,6 @@ pub fn Link.pause(edit self) -> Pause {
 
     // One more block than there are chips is read, to see that the chain ends where it should.
     @read_status(@chips.size + 1)
-    @look_for_extra_chip()
     if @chips.all(chip => chip.conducting == 0) { return :all_off }
   }
 
@@ -95,16 +95,17 @@ pub fn Link.pause(edit self) -> Pause {
 }
 
 // Asks again, without another pause, and returns whether every chip says that its resistors are
-// off.
+// off. If the pause heard an extra chip, this listens for it again.
 pub fn Link.confirm_pause(edit self) -> Bool {
   claim Bus.transfer.calls.size <= max_attempts
   claim switches.sent_no_drain()
   claim @is_status_as_reported()
   claim result == @chips.all(chip => chip.conducting == 0)
+  claim (@extra_answers > 0) == (old @extra_answers > 0 or replies.has_heard(@chips.size))
 
   for edit chip in @chips { chip.conducting = none }
   for _ in 0..max_attempts {
-    @read_status(@chips.size)
+    @read_status(@chips.size + Int(@extra_answers > 0))
     if @chips.all(chip => chip.conducting == 0) { return true }
     if @is_any_on() { return false }
   }
@@ -116,31 +117,34 @@ pub fn Link.is_any_on(self) -> Bool {
   @chips.any(chip => chip.conducting is some(bits) and bits != 0)
 }
 
-// An open line reads noise, which passes a CRC now and then. So the last chip has to answer too.
-fn Link.look_for_extra_chip(edit self) {
-  size = protocol.status_block_size
-  end = @chips.size * size
-  if protocol.is_intact(@buffer[end..end + size]) and protocol.is_intact(@buffer[end - size..end]) {
-    @has_extra_chip = true
-  }
-}
-
 fn Link.read_status(edit self, block_count: Size) {
   require @chips.size <= block_count <= @chips.size + 1
   claim Bus.transfer.calls.size == 1
   claim last Bus.transfer(request, reply) returned _
     and replies.is_request(request, :read_status)
     and every at, chip in @chips { takes_status(chip, (old @chips)[at], reply, at) }
+  claim @extra_answers == old @extra_answers + Int(replies.has_heard(@chips.size))
 
   size = protocol.status_block_size
   Bus.transfer(frame(:read_status), edit @buffer[..block_count * size])
   for at in 0..@chips.size {
     block = @buffer[at * size..at * size + size]
-    if protocol.is_intact(block) {
+    if is_status(block) {
       @chips[at].conversions = block[0]
       @chips[at].conducting = block.load_be16(1)
     }
   }
+
+  end = @chips.size * size
+  if block_count > @chips.size and is_status(@buffer[end..end + size]) { @extra_answers += 1 }
+}
+
+// An idle line that drops low can read ff ff 00 00 00. That has a good CRC, but it tells of
+// resistors that no chip has.
+fn is_status(block: [u8]) -> Bool {
+  require block.size == protocol.status_block_size
+
+  protocol.is_intact(block) and block.load_be16(1) < (1 << protocol.channels_per_chip)
 }
 
 // Has all the chips convert at the same moment. A chip's sample is none unless it's known to come
@@ -316,7 +320,7 @@ spec fn Link.is_status_as_reported(self) -> Bool {
 }
 
 spec fn takes_status(chip: Chip, earlier: Chip, reply: [u8], at: Int) -> Bool {
-  if replies.has_block(reply, at, protocol.status_block_size) {
+  if replies.has_any_status(reply, at) {
     chip.conducting is some(bits) and replies.has_status(reply, at, chip.conversions, bits)
   } else {
     chip == earlier

@@ -48,7 +48,7 @@ test "a chip that resets just as its count wraps gives no sample" {
 test "chips beyond a cut aren't confirmed, or waited for again" {
   Bus.cut_after = 1
   var link = Link([12, 4])
-  expect link.pause() == :unconfirmed and not link.has_extra_chip
+  expect link.pause() == :unconfirmed and link.extra_answers == 0
   expect link.first_cells() == [3300, none]
   expect Bus.transfer.calls.size == 2 * max_attempts + 2
 }
@@ -61,11 +61,12 @@ test "a resistor that stays on is found, even if its chip misses some requests" 
   expect link.chips.map(chip => chip.conducting) == [0, 0b100]
 }
 
-test "a chain that's longer than the driver was told is noticed, and remembered" {
+test "a chain that's longer than the driver was told is noticed, and listened to again" {
   var link = Link([12])
-  expect link.pause() == :all_off and link.has_extra_chip
+  expect link.pause() == :all_off and link.extra_answers == 1
+  expect link.confirm_pause() and link.extra_answers == 2
   Bus.chips[1].commands_to_miss = [:read_status]
-  expect link.pause() == :all_off and link.has_extra_chip
+  expect link.pause() == :all_off and link.extra_answers == 0
 }
 
 test "a pause isn't confirmed by a chip's earlier answer" {
@@ -75,10 +76,10 @@ test "a pause isn't confirmed by a chip's earlier answer" {
   expect link.confirm_pause() == (misses < 3)
 }
 
-test "a block from beyond a silent chip isn't taken for an extra chip" {
+test "an extra chip is heard even from beyond a silent one" {
   var link = Link([12])
   Bus.chips[0].commands_to_miss = List.filled(max_attempts, :read_status)
-  expect link.pause() == :unconfirmed and not link.has_extra_chip
+  expect link.pause() == :unconfirmed and link.extra_answers == max_attempts
 }
 
 // A resistor is on for just the first request.
