@@ -163,3 +163,40 @@ test "a report that's refused takes no mark, and one that's accepted takes no ot
   trial.monitor.report_cell_replaced(2)
   expect trial.worn() == [(1, 200)]
 }
+
+test "swapping two worn cells doesn't get the other two called worn" {
+  var trial = after_scans([[3500, 3500, 3500, 3500], [3200, 3000, 3000, 3200]])
+  expect trial.worn() == [(1, 200), (2, 200)]
+  trial.scan_at([3200, 3380, 3380, 3200])
+  expect trial.worn() == [(1, 200), (2, 200)]
+  for cell in [1, 2] { trial.monitor.report_cell_replaced(cell) }
+  expect trial.monitor.service_record() == ServiceRecord {}
+  _ = trial.scan()
+  expect trial.monitor.diagnose() == [:weak, :good, :good, :weak]
+}
+
+test "nor does it if they had no readings in the scan before" {
+  var trial = after_scans([[3500, 3500, 3500, 3500], [3200, 3200, 3200, 3200]])
+  trial.rig.battery.chips[0].wires[2] = :broken
+  _ = trial.scan()
+  trial.rig.battery.chips[0].wires[2] = :sound
+  trial.scan_at([3200, 3380, 3380, 3200])
+  expect trial.monitor.diagnose() == [:weak, :good, :good, :weak] and trial.worn() == []
+}
+
+test "a rise of over 150 mV takes every mark, and one of 150 doesn't" {
+  var trial = after_scans([[3500, 3500, 3500, 3500], [3200, 3200, 3200, 3200]])
+  if each(true, false) {
+    trial.scan_at([3351, 3350, 3190, 3350])
+    expect trial.monitor.diagnose()[2] == :weak and trial.worn() == []
+  } else {
+    trial.scan_at([3350, 3350, 3190, 3350])
+    expect trial.monitor.diagnose()[2] == :worn and trial.worn() == [(2, 160)]
+  }
+}
+
+test "the scan that finds a rise can mark cells afresh" {
+  var trial = after_scans([[3200, 3200, 3200, 3200], [3500, 3500, 3500, 3500]])
+  trial.scan_at([3300, 3300, 3100, 3300])
+  expect trial.monitor.diagnose()[2] == :worn and trial.worn() == [(2, 200)]
+}
