@@ -9,6 +9,7 @@ import ./trials { Flicker, Ripple, Trial }
 // A wire is known by its chip and its number.
 type Model {
   marked: Set<Int> = Set(),
+  last_readings: Map<Int, Int> = Map(),
   gaps: Map<Int, Int> = Map(),
   spells: Map<(Int, Int), Int> = Map(),
   ongoing: Set<(Int, Int)> = Set(),
@@ -30,6 +31,12 @@ fn Trial.plain_conversions(self) -> List<List<Int>> {
 fn median(voltages: [Int]) -> Int { voltages.sorted()[voltages.size / 2] }
 
 fn Model.note_cells(edit self, trial: Trial) {
+  for at, cell in trial.monitor.cells {
+    :valid(millivolts) = cell.reading else continue
+    if @last_readings.get(at) is some(last) and millivolts > last + 150 { @marked.clear() }
+    @last_readings[at] = millivolts
+  }
+
   applies = trial.monitor.cells.all(cell => cell.reading is :valid(_))
     and trial.plain_conversions().all(found => found.all(it => it >= 500))
   both: List<List<Int>> = if applies { trial.plain_conversions() } else { [] }
@@ -200,5 +207,36 @@ test "nor are they whatever a program asks to have drained" (seed: Int) {
     }
   }
 
+  expect trial.worn() == []
+}
+
+fn Trial.scan_with_fault(edit self, edit rng: random.Rng) {
+  chip = rng.below(@rig.battery.chips.size)
+  wire = rng.below(@rig.battery.chips[chip].wires.size)
+  match rng.below(3) {
+    0 => @rig.battery.chips[chip].wires[wire] = :broken
+    1 => @rig.battery.cut_after = chip
+    else => {}
+  }
+
+  _ = @scan()
+  mend_everything(edit @rig.battery)
+}
+
+// A wire or the cable may be off while the agent works.
+test "nor when some are swapped for fuller ones, however late that's reported" (seed: Int) {
+  var rng = random.new(seed)
+  var trial = Trial(Battery(draw_layout(edit rng), 3500.0))
+  _ = trial.scan()
+  level = 2600 + rng.below(700)
+  trial.scan_at(List.filled(trial.monitor.cells.size, level))
+  for _ in 0..rng.below(3) { trial.scan_with_fault(edit rng) }
+  for edit cell in trial.rig.battery.cells {
+    if rng.chance(0.6) {
+      cell.millivolts = F64(level + 151 + rng.below(1 << rng.below(9)))
+    }
+  }
+
+  for _ in 0..5 { trial.scan_with_fault(edit rng) }
   expect trial.worn() == []
 }
