@@ -61,7 +61,9 @@ None.
 - Once an unused channel has read over 500 mV, charging is refused until a new Monitor is made.
 - A scan marks no cell, and finds none worn, if either plain conversion has a cell under 500 mV.
   Unlisted cells, and readings that are too old to charge on, don't stop it.
-- A cell keeps its mark while its chip is silent.
+- A cell keeps its mark while its chip is silent, unless another cell's rise takes every mark.
+- A rise counts in any scan that gives that cell a valid reading, even if it was dead before or other
+  cells are unmeasured. The 150 mV is fixed, and doesn't follow `tolerance`.
 - Reporting a repair that has no entry is accepted. For a cell, it still removes every mark.
 - The wires at the top of one chip and the bottom of the next have an entry each, and each names only
   the terminal of its own chip's cell.

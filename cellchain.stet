@@ -278,6 +278,7 @@ pub fn Monitor.scan(edit self) uses protocol.Bus {
   // The service record follows its rules, however the scan ends.
   claim wear.follows_rules(old @wear, @wear, @cells, @samples, @second_samples, @limits)
   claim spells.follows_rules(old @wire_spells, @wire_spells, @cells)
+  claim wear.spares_cells_after_swap(old @wear, @wear, @cells)
 
   // No cell is called worn on the word of one conversion, or for charge that a resistor took.
   claim every Link.convert(_, command, found) returned _ {
@@ -406,7 +407,8 @@ pub fn Monitor.service_record(self) -> ServiceRecord {
 }
 
 // Takes a cell out of the service record. No cell is found worn again until it has been seen
-// charged beside the new one, so report every swap, even of a cell that has no entry.
+// charged beside the new one, so report every swap straight afterward, even of a cell that has no
+// entry.
 pub fn Monitor.report_cell_replaced(edit self, cell: Int) fails NotInLayout {
   claim succeeds == (0 <= cell < @cells.size)
   claim if fails { identical(self, old self) }

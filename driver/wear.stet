@@ -8,6 +8,9 @@ import ./link { Sample }
 import ./median
 import ./settings { Limits }
 
+// A cell whose reading rises by more than this may have been swapped for a fuller one.
+const most_rise = 150
+
 // How many millivolts a worn cell was below the median.
 pub type Gap = Int where 1 <= it <= full_scale
 
@@ -19,12 +22,16 @@ pub type WearTracker {
   // The largest gap that a cell has shown, or none if it isn't worn.
   pub readonly gaps: List<Gap?>,
 
+  // Each cell's last valid reading, however old.
+  last_readings: List<Millivolts?>,
+
   // Working space for a scan's two plain conversions.
   first: List<Millivolts>,
   second: List<Millivolts>,
 }
   where marks.size >= 1,
     gaps.size == marks.size,
+    last_readings.size == marks.size,
     first.size == marks.size,
     second.size == marks.size
 
@@ -36,6 +43,7 @@ pub fn WearTracker.new(take gaps: List<Gap?>) -> WearTracker {
   WearTracker {
     marks: List.filled(cell_count, false),
     gaps,
+    last_readings: List.filled(cell_count, none),
     first: List.filled(cell_count, 0),
     second: List.filled(cell_count, 0),
   }
@@ -54,10 +62,14 @@ pub fn WearTracker.note_scan(
   claim follows_rules(old self, self, all_cells, samples, second_samples, limits)
   claim never allocates
 
+  may_be_swapped = note_readings(edit @last_readings[..], all_cells)
+  if may_be_swapped { @marks.fill(false) }
+
   // A draining cell gets its mark back below, if it's still level.
   for at, cell in all_cells {
     invariant every i, other in all_cells {
-      @marks[i] == ((old @marks)[i] and not (i < at and is_losing_charge(other)))
+      @marks[i]
+        == ((old @marks)[i] and not may_be_swapped and not (i < at and is_losing_charge(other)))
     }
 
     if cell.is_draining or cell.reading is :invalid(:stuck_resistor) { @marks[at] = false }
@@ -90,6 +102,22 @@ pub fn WearTracker.replace_cell(edit self, cell: Size) {
   @marks.fill(false)
 }
 
+// Returns whether any cell has risen too far.
+fn note_readings(edit last_readings: [Millivolts?], all_cells: [Cell]) -> Bool {
+  require last_readings.size == all_cells.size
+  claim result == has_rise(old last_readings, all_cells)
+  claim keeps_last_readings(old last_readings, last_readings, all_cells)
+
+  var has_risen = false
+  for at, cell in all_cells {
+    :valid(millivolts) = cell.reading else continue
+    if last_readings[at] is some(last) and millivolts - last > most_rise { has_risen = true }
+    last_readings[at] = millivolts
+  }
+
+  has_risen
+}
+
 fn WearTracker.compare_with_medians(edit self, limits: Limits) {
   claim every at in 0..@marks.size { has_compared(old self, self, at, limits) }
 
@@ -120,11 +148,13 @@ pub spec fn follows_rules(
 ) -> Bool {
   earlier.marks.size == all_cells.size
     and later.marks.size == all_cells.size
+    and keeps_last_readings(earlier.last_readings, later.last_readings, all_cells)
     and every at, cell in all_cells {
+      is_kept = not is_losing_charge(cell) and not has_rise(earlier.last_readings, all_cells)
       is_level =
         shows_level(first, at, all_cells, limits) and shows_level(second, at, all_cells, limits)
       gap = min(shown_gap(first, at, all_cells, limits), shown_gap(second, at, all_cells, limits))
-      later.marks[at] == (is_level or (earlier.marks[at] and not is_losing_charge(cell)))
+      later.marks[at] == (is_level or (earlier.marks[at] and is_kept))
         and (later.gaps[at] else 0)
           == max(earlier.gaps[at] else 0, if later.marks[at] { gap } else { 0 })
     }
@@ -153,9 +183,36 @@ pub spec fn is_borne_out(
     }
 }
 
+// The scan that may be the first to see a new cell finds no cell worn.
+pub spec fn spares_cells_after_swap(
+  earlier: WearTracker,
+  later: WearTracker,
+  all_cells: [Cell],
+) -> Bool {
+  if has_rise(earlier.last_readings, all_cells) {
+    every at in 0..all_cells.size { later.gaps.get(at) == earlier.gaps.get(at) }
+  }
+}
+
 pub spec fn forgets_nothing(earlier: [Gap?], later: [Gap?]) -> Bool {
   earlier.size == later.size and every at in 0..later.size {
     if earlier[at] is some(was) { later[at] is some(gap) and gap >= was }
+  }
+}
+
+spec fn has_rise(last_readings: [Millivolts?], all_cells: [Cell]) -> Bool {
+  any at, cell in all_cells {
+    cell.reading is :valid(it) and last_readings.get(at) is some(some(last)) and it > last + 150
+  }
+}
+
+spec fn keeps_last_readings(
+  earlier: [Millivolts?],
+  later: [Millivolts?],
+  all_cells: [Cell],
+) -> Bool {
+  earlier.size == all_cells.size and later.size == all_cells.size and every at, cell in all_cells {
+    if cell.reading is :valid(it) { later[at] == it } else { later[at] == earlier[at] }
   }
 }
 

@@ -56,7 +56,7 @@ test "bytes that are damaged, cut short or too long are refused, and change noth
     expect trial.worn() == [(0, 300)] and trial.bad_wires() == []
   }
 
-  trial.scan_at([3300, 3100, 3300, 3300])
+  trial.scan_at([3000, 3100, 3300, 3300])
   expect trial.worn() == [(0, 300), (1, 200)]
 }
 
