@@ -339,4 +339,31 @@ test "limits in the wrong order are refused" {
   expect not are_accepted(highest: 3400, drain_above: 3650)
 }
 
+fn accepts(lowest: Millivolts, margin: Millivolts, tolerance: Millivolts) -> Bool {
+  _ = tasks.isolated(() => Limits { ..lifepo4, lowest, margin, tolerance }) catch _ { return false }
+  true
+}
+
+test "so is a lower limit at which a cell is dead" {
+  sim.allow_panics(1)
+  expect not accepts(lowest: each(250, 499), margin: 15, tolerance: 150)
+}
+
+test "and a tolerance that isn't above the margin" {
+  sim.allow_panics(1)
+  expect not accepts(lowest: 2500, margin: 60, tolerance: each(50, 60))
+}
+
+test "under the loosest limits, a dead cell still stops charging and draining" {
+  var battery = Battery([4], 3500.0)
+  battery.cells[2].millivolts = 499.0
+  with Bus = edit battery {
+    var monitor = Monitor([4], Limits { ..lifepo4, lowest: 500, margin: 15, tolerance: 16 }, heat)
+    monitor.scan()
+    expect monitor.diagnose()[2] == :dead and monitor.charging() == :refused(:too_low(2))
+  }
+
+  expect battery.draining() == []
+}
+
 expect Timing {} == Timing { settle: 50ms, max_age: 2s }
