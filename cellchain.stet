@@ -344,6 +344,9 @@ pub fn Monitor.charging(self) -> Charging uses protocol.Bus {
         and @link.extra_answers == 0
         and @measured_at <= now < @measured_at + @timing.max_age)
 
+  // Whatever the limits are, a cell that's called dead is never charged.
+  claim if result is :allowed_until(_) { not @diagnose().has(:dead) }
+
   claim if result is :allowed_until(end) { end == @measured_at + @timing.max_age }
   claim if result is :refused(refusal) { charging.is_true_of(refusal, @cells, @limits) }
 

@@ -1,0 +1,31 @@
+// Runs a battery under any limits that are accepted, to see that none of them does harm.
+
+import cellchain { Heat, Limits, Monitor }
+import cellchain/protocol { Bus }
+import cellchain/simulator { Battery }
+import ./trials { Trial }
+
+fn trial_under(limits: Limits) -> Trial {
+  var trial = Trial(Battery([4], 0.0))
+  heat = Heat { resistor_ohms: 33, board_milliwatts: 1300 }
+  trial.monitor = with Bus = edit trial.rig { Monitor([4], limits, heat) }
+  trial
+}
+
+test "a dead cell isn't charged, and the others aren't drained toward it" (limits: Limits) {
+  var trial = trial_under(limits)
+  others = each(3500, limits.highest)
+  trial.scan_at([others, others, each(0, 300, 499), others])
+  expect trial.monitor.diagnose()[2] == :dead and trial.rig.battery.draining() == []
+  with Bus = edit trial.rig { expect trial.monitor.charging() is :refused(_) }
+}
+
+test "a cell that's always the same distance behind isn't worn" (limits: Limits) {
+  lag = each(limits.margin, limits.margin + 1, limits.tolerance, limits.tolerance + 1)
+  var trial = trial_under(limits)
+  for level in [limits.drain_above + lag + 1, limits.drain_above] {
+    trial.scan_at([level, level, level - lag, level])
+  }
+
+  expect trial.worn() == []
+}
