@@ -26,6 +26,7 @@ None.
 16. With no request standing, a scan does just what it would if none had ever been made.
 17. One stray reply never stops charging for more than a scan, unless it passes for a voltage on an
     unused channel.
+18. No settings let a cell that's called dead be charged.
 
 ## Other rules
 - A cell's limits are voltages. One under its lower limit stops charging, so a battery that has been

@@ -1,10 +1,11 @@
 // The numbers that differ from one installation to the next.
 
 import ../protocol { Millivolts }
+import ./cells { dead_below }
 
 // What the cells' chemistry allows. There's no default, since the wrong one could start a fire.
 pub data Limits {
-  // A cell is within its limits from `lowest` to `highest`, including both.
+  // A cell is within its limits from `lowest` to `highest`, including both. A dead cell never is.
   lowest: Millivolts,
   highest: Millivolts,
 
@@ -15,9 +16,13 @@ pub data Limits {
   // A cell is only drained if it's more than this above the lowest. Keep it above the chips' error.
   margin: Millivolts = 15,
 
-  // A cell that's further than this from the typical one is reported as weak or high.
+  // A cell that's further than this from the typical one is reported as weak or high. It has to be
+  // above the margin, or the same lag could count as level when charged and as worn when run down.
   tolerance: Millivolts = 150,
-} where 0 < lowest < highest < protocol.full_scale, drain_above <= highest
+}
+  where dead_below <= lowest < highest < protocol.full_scale,
+    drain_above <= highest,
+    margin < tolerance
 
 // What each chip's board can take. The allowance falls evenly from `warm_celsius`, and is nothing
 // at `hot_celsius`.

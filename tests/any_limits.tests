@@ -23,9 +23,10 @@ test "a dead cell isn't charged, and the others aren't drained toward it" (limit
 test "a cell that's always the same distance behind isn't worn" (limits: Limits) {
   lag = each(limits.margin, limits.margin + 1, limits.tolerance, limits.tolerance + 1)
   var trial = trial_under(limits)
-  for level in [limits.drain_above + lag + 1, limits.drain_above] {
-    trial.scan_at([level, level, level - lag, level])
-  }
+
+  // Past the chips' full scale, the cell wouldn't read the same distance behind.
+  charged = min(limits.drain_above + lag + 1, protocol.full_scale)
+  for level in [charged, limits.drain_above] { trial.scan_at([level, level, level - lag, level]) }
 
   expect trial.worn() == []
 }
