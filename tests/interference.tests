@@ -110,11 +110,11 @@ fn one_chip(voltages: [Int]) -> Battery {
   battery
 }
 
-// A wire that opens as one scan ends is still displaced when the next begins. No scan here makes a
-// sixth conversion, so a 5 is an ordinary scan.
+// A wire that opens as one scan ends is still displaced when the next begins. No scan makes a
+// seventh conversion, so a 6 is an ordinary scan.
 fn after_any_scan(take battery: Battery, wire: Size) -> Trial {
   var trial = Trial(battery)
-  _ = trial.scan(Flicker { wire, conversion: each(0..=5) })
+  _ = trial.scan(Flicker { wire, conversion: each(0..=6) })
   trial
 }
 
@@ -200,4 +200,36 @@ test "nor the lowest cell drained at a program's request" (seed: Int) {
       }
     }
   }
+}
+
+// Scans once, and then again with a wire of a kilohm open for one conversion.
+fn expect_flicker_moves_nothing(take battery: Battery, wire: Size, steady: Diagnosis) {
+  battery.chips[0].wires[wire] = :loose(1000.0)
+  var trial = after_any_scan(battery, wire)
+  _ = trial.scan(Flicker { wire, conversion: each(0..6) })
+  for at, cell in trial.monitor.cells {
+    :valid(millivolts) = cell.reading else continue
+    expect (F64(millivolts) - trial.rig.battery.cells[at].millivolts).abs() <= 25.0
+  }
+
+  _ = trial.scan()
+  expect trial.monitor.cells[wire].reading is :valid(millivolts)
+    and F64(millivolts) == trial.rig.battery.cells[wire].millivolts
+  expect trial.monitor.diagnose()[wire] == steady
+}
+
+test "beside a broken wire, a flickering one doesn't get a weak cell called good" {
+  var battery = one_chip([3300, 3100, 3300, 3300])
+  battery.chips[0].wires[0] = :broken
+  expect_flicker_moves_nothing(battery, wire: 1, steady: :weak)
+}
+
+test "nor a good cell overcharged, beside a broken or a loose one" {
+  var battery = one_chip([3600, 3600, 3600, 3600])
+  battery.chips[0].wires[1] = each(simulator.Wire.broken, :loose(3000.0))
+  expect_flicker_moves_nothing(battery, wire: 2, steady: :good)
+}
+
+test "nor a weak cell good, beside a dead cell" {
+  expect_flicker_moves_nothing(one_chip([3300, 100, 3100, 3300]), wire: 2, steady: :weak)
 }
