@@ -4,6 +4,7 @@ import cellchain { Diagnosis, Reading }
 import random
 import cellchain/protocol { CellCount, Command }
 import cellchain/simulator { Battery }
+import ./sites
 import ./trials { Flicker, Ripple, Trial }
 
 fn good(count: Size) -> List<Diagnosis> { List.filled(count, :good) }
@@ -232,4 +233,55 @@ test "nor a good cell overcharged, beside a broken or a loose one" {
 
 test "nor a weak cell good, beside a dead cell" {
   expect_flicker_moves_nothing(one_chip([3300, 100, 3100, 3300]), wire: 2, steady: :weak)
+}
+
+// Any of its wires may be bad, and any of its cells dead or off the scale, but one that powers it.
+fn draw_faulty_chip(edit rng: random.Rng) -> Battery {
+  var battery = Battery([2 + rng.below(1 + rng.below(11))], 3300.0)
+  spared = rng.below(battery.cells.size)
+  for at, edit cell in battery.cells {
+    if at == spared or rng.chance(0.6) { continue }
+    cell.millivolts =
+      F64([0, 100, rng.below(200), rng.below(600), 4800 + rng.below(400)][rng.below(5)])
+  }
+
+  for edit wire in battery.chips[0].wires {
+    wire = match rng.below(10) {
+      0 => :broken
+      1 => :loose(F64(10 * rng.below(1000)))
+      2..=4 => :loose(F64(10 * rng.below(101)))
+      else => :sound
+    }
+  }
+
+  battery
+}
+
+// README.md allows 25 mV, and 50 more for each kilohm in an end wire beside the flickering one.
+fn allowed_error(wires: [simulator.Wire], flickering: Size) -> F64 {
+  ends = [0, wires.size - 1].filter(end => (end - flickering).abs() == 1)
+  25.0 + ends.sum(end => if wires[end] is :loose(ohms) { ohms / 20.0 } else { 0.0 })
+}
+
+test "whatever else is wrong with a chip, a flicker moves no reading by over 25 mV" (seed: Int) {
+  var rng = random.new(seed)
+  for _ in 0..20 {
+    var battery = draw_faulty_chip(edit rng)
+    wire = 1 + rng.below(battery.cells.size - 1)
+    battery.chips[0].wires[wire] = :loose(F64(10 * rng.below(230)))
+    wires = copy battery.chips[0].wires
+    ripple = Ripple { millivolts: if rng.chance(0.8) { 0.0 } else { 50.0 } }
+    var trial = Trial(battery, ripple, seed)
+    for _ in 0..6 {
+      _ = trial.scan(Flicker { wire, conversion: if rng.chance(0.5) { 0 } else { rng.below(7) } })
+      for at, cell in trial.monitor.cells {
+        :valid(millivolts) = cell.reading else continue
+
+        // A wire that stays broken can be missed beside a ruined cell, as README.md says.
+        if wires[at..at + 2].has(:broken) { continue }
+        error = F64(millivolts) - sites.expected_reading(trial.rig.battery, at)
+        expect error.abs() < allowed_error(wires, wire) + ripple.millivolts + 0.6
+      }
+    }
+  }
 }
