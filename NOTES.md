@@ -9,7 +9,7 @@ None.
 3. No board's resistors give off more heat than it's allowed, and a hot board drains nothing.
 4. A voltage that was taken during draining never guides a decision.
 5. Charging is allowed only while every cell has a fresh, valid reading within its limits.
-6. A bad wire isn't blamed on a cell, and a bad cell isn't blamed on a wire.
+6. A bad wire isn't blamed on a cell, within README.md's limits, and a bad cell isn't blamed on a wire.
 7. Bus traffic stays small: one command serves the whole chain, and retries are limited.
 8. An ordinary inverter never gets a sound wire blamed.
 9. The lowest cell is never drained, and a cell outside its limits is never charged, on the word of
@@ -54,8 +54,12 @@ None.
 - A chip's cells are also `unsteady` if one reads over 25 mV below the middle of its two readings
   under the test currents, or over 300 mV above both. So a load that switches just then stops
   charging for one scan.
-- A reading is the first plain conversion's. But if just one of the two is outside the limits, the
-  reading is that one, or the cell is `unsteady` if they're over 25 mV apart.
+- A chip is in doubt if a cell whose wires passed reads 0 or full scale under a test current. So is one
+  with a bad wire, if such a cell reads over 25 mV above that middle. Its cells are `unsteady` if one
+  moves by over 25 mV between the plain conversions, beyond what all the chain's living cells move
+  together. So a strong ripple can do that to the only living cell that was measured.
+- A reading is the first plain conversion's. But if every cell has one, and just one of a cell's two
+  is outside the limits, the reading is that one, or the cell is `unsteady` if they're over 25 mV apart.
 - A cell that looks dead on a chip with a bad wire is `obscured`, as are its neighbors on that chip,
   until the wire is mended.
 - A status that names a resistor which no chip has is ignored, as one with a bad CRC is.

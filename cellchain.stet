@@ -271,9 +271,9 @@ pub fn Monitor.scan(edit self) uses protocol.Bus {
   claim every Planner.choose(requested: favored) returned _ { favored == @drain_request?.cell }
   claim requests.drains_no_further(old @drain_request, @cells, @limits)
 
-  // However long the chain is, and whatever goes wrong, that's at most a pause and five conversions
+  // However long the chain is, and whatever goes wrong, that's at most a pause and six conversions
   // of six transfers each, three tries at confirming the pause, and one write.
-  claim Bus.transfer.calls.size <= 40
+  claim Bus.transfer.calls.size <= 46
 
   // The service record follows its rules, however the scan ends.
   claim wear.follows_rules(old @wear, @wear, @cells, @samples, @second_samples, @limits)
@@ -314,8 +314,8 @@ fn Monitor.read_and_balance(edit self) {
   Bus.wait(@timing.settle)
   @measure()
 
-  // If a reading is missing, nothing will be drained or charged, so there's nothing to confirm.
-  if @cells.all(cell => cell.reading is :valid(_)) { @measure_again() }
+  // If a reading is missing, nothing will be drained or charged, so only a doubt needs settling.
+  if @cells.all(cell => cell.reading is :valid(_)) or @tester.doubts.has(true) { @measure_again() }
 
   // Make sure that no resistor stuck meanwhile.
   if not @link.confirm_pause() {
@@ -572,7 +572,8 @@ fn Monitor.measure(edit self) {
 }
 
 // A wire that's open for an instant can move a reading by less than the test notices, and still by
-// enough to turn a decision. It can't spoil two conversions.
+// enough to turn a decision. It can't spoil two conversions. If a reading is already missing, this
+// only looks at the chips that are in doubt.
 fn Monitor.measure_again(edit self) {
   proved require every cell in @cells { is_well_founded(cell, @samples, @tester) }
   claim Bus.transfer.calls.size <= 6
@@ -580,14 +581,25 @@ fn Monitor.measure_again(edit self) {
   claim Link.convert(command: :measure).calls.size == 1
   claim is_plain_conversion(@second_samples)
   claim every cell in @cells {
-    is_confirmed(cell, @samples, @second_samples, @tester, @limits)
+    if (old @cells).all(it => it.reading is :valid(_)) or @tester.doubts[cell.chip] {
+      is_confirmed(cell, @samples, @second_samples, @tester, @limits)
+    } else {
+      is_well_founded(cell, @samples, @tester)
+    }
   }
 
+  claim every at, cell in old @cells { cell.reading is :valid(_) or @cells[at] == cell }
+
+  is_complete = @cells.all(cell => cell.reading is :valid(_))
   @link.convert(:measure, edit @second_samples[..])
+  @tester.settle_doubts(@samples, @second_samples, @link.cells_per_chip)
   for edit cell in @cells {
     :valid(first) = cell.reading else continue
+    is_in_doubt = @tester.doubts[cell.chip]
+    if not is_complete and not is_in_doubt { continue }
     cell.reading = match @second_samples[cell.chip] {
       none => :invalid(:no_answer)
+      some(_) if is_in_doubt => :invalid(:unsteady)
       some(sample) => reconcile(first, sample.millivolts[cell.channel], @limits)
     }
   }

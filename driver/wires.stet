@@ -35,12 +35,16 @@ pub type WireTester {
   pulled_down: List<Sample?>,
   first: List<Wires?>,
   second: List<Wires?>,
+
+  // Whether a wire may have been open for the plain conversion without the test showing it.
+  pub readonly doubts: List<Bool>,
   pub readonly chip_count: Size,
 }
   where pulled_up.size == chip_count,
     pulled_down.size == chip_count,
     first.size == chip_count,
-    second.size == chip_count
+    second.size == chip_count,
+    doubts.size == chip_count
 
 pub fn WireTester.new(chip_count: Size) -> WireTester {
   WireTester {
@@ -48,6 +52,7 @@ pub fn WireTester.new(chip_count: Size) -> WireTester {
     pulled_down: List.filled(chip_count, none),
     first: List.filled(chip_count, none),
     second: List.filled(chip_count, none),
+    doubts: List.filled(chip_count, false),
     chip_count,
   }
 }
@@ -77,6 +82,7 @@ pub fn WireTester.run(edit self, edit link: Link, measured: [Sample?]) {
     }
 
     @first[at] = @grade_and_compare(at, measured[at], link.cells_per_chip[at])
+    @doubts[at] = @has_blind_spot(at, measured[at], link.cells_per_chip[at])
   }
 
   if @first.any(found => found is some(wires) and wires.any(wire => wire is not :sound)) {
@@ -103,6 +109,26 @@ pub fn WireTester.fault(self, chip: Size, channel: Channel) -> Fault? {
   if negative is :unknown or positive is :unknown { return :obscured }
   is_steady = first[channel] == second[channel] and first[channel + 1] == second[channel + 1]
   if is_steady { none } else { :unsteady }
+}
+
+// Clears the doubt about each chip whose cells read the same in a second plain conversion.
+pub fn WireTester.settle_doubts(
+  edit self,
+  measured: [Sample?],
+  again: [Sample?],
+  cells_per_chip: [CellCount],
+) {
+  require measured.size == again.size == cells_per_chip.size == @chip_count
+  claim identical(self, WireTester { ..old self, doubts: @doubts })
+
+  if not @doubts.has(true) { return }
+  shared = @shared_move(measured, again, cells_per_chip)
+  for chip, cell_count in cells_per_chip {
+    (some(first), some(second)) = (measured[chip], again[chip]) else continue
+    if @doubts[chip] {
+      @doubts[chip] = @has_moved(chip, first.millivolts, second.millivolts, cell_count, shared)
+    }
+  }
 }
 
 // Whether the latest run found a wire sound each time that it tested it.
@@ -187,6 +213,80 @@ fn WireTester.grade_and_compare(
 fn agrees(plain: Millivolts, up: Millivolts, down: Millivolts) -> Bool {
   least = if min(up, down) == 0 { 0 } else { (up + down) / 2 }
   least - ripple <= plain <= max(up, down) + most_squeeze
+}
+
+// An open input makes one of its cells read high and the other low, and `agrees` only notices the
+// low one. That fails if it's beside a bad wire, or if a reading is cut off, as a dead cell's is.
+fn WireTester.has_blind_spot(self, chip: Size, measured: Sample?, cell_count: CellCount) -> Bool {
+  require chip < @chip_count
+
+  wires = @first[chip] else return false
+  (some(plain), some(pulled_up), some(pulled_down)) =
+    (measured, @pulled_up[chip], @pulled_down[chip]) else return false
+  has_bad_wire = wires.any(wire => wire is not :sound)
+  for cell in 0..cell_count {
+    if wires[cell] is not :sound or wires[cell + 1] is not :sound { continue }
+    (up, down) = (pulled_up.millivolts[cell], pulled_down.millivolts[cell])
+    if min(up, down) == 0 or max(up, down) == full_scale { return true }
+    if has_bad_wire and plain.millivolts[cell] > (up + down) / 2 + ripple { return true }
+  }
+
+  false
+}
+
+// How far all the living cells moved together. That's the doing of a load, or of a ripple that
+// has slipped in phase, since a wire can't move two cells the same way.
+fn WireTester.shared_move(
+  self,
+  measured: [Sample?],
+  again: [Sample?],
+  cells_per_chip: [CellCount],
+) -> Int {
+  require measured.size == again.size == cells_per_chip.size == @chip_count
+
+  var least = full_scale, most = -full_scale, compared = 0
+  for chip, cell_count in cells_per_chip {
+    (some(first), some(second)) = (measured[chip], again[chip]) else continue
+    for cell in 0..cell_count {
+      (before, after) = (first.millivolts[cell], second.millivolts[cell])
+      is_living = cells.dead_below <= before < full_scale and after < full_scale
+      if @fault(chip, cell) is not none or not is_living { continue }
+      least = min(least, after - before)
+      most = max(most, after - before)
+      compared += 1
+    }
+  }
+
+  if compared < 2 { 0 } else if least > 0 { least } else { min(most, 0) }
+}
+
+// Whether any of a chip's measured cells moved by more than it shares with the others.
+fn WireTester.has_moved(
+  self,
+  chip: Size,
+  first: Voltages,
+  second: Voltages,
+  cell_count: CellCount,
+  shared: Int,
+) -> Bool {
+  require chip < @chip_count, -full_scale <= shared <= full_scale
+
+  down = (@pulled_down[chip] else return true).millivolts
+  var has_input_fallen = false
+  for cell in 0..cell_count {
+    if @fault(chip, cell) is not none { continue }
+
+    // A broken wire can pass among dead cells, and then stays where the test left it, which spoils
+    // just their second readings. A flicker at the other wire looks the same, but it also moves the
+    // cell before, unless that's off the scale.
+    has_fallen = down[cell] == 0 and second[cell] <= ripple < first[cell]
+    if has_fallen and (cell == 0 or second[cell - 1] < full_scale) { has_input_fallen = true }
+    if has_input_fallen and first[cell] < cells.dead_below { continue }
+    move = second[cell] - first[cell]
+    if move < min(shared, 0) - ripple or move > max(shared, 0) + ripple { return true }
+  }
+
+  false
 }
 
 fn grade(plain: Voltages, up: Voltages, down: Voltages, cell_count: CellCount) -> Wires {

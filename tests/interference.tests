@@ -210,7 +210,7 @@ fn expect_flicker_moves_nothing(take battery: Battery, wire: Size, steady: Diagn
   _ = trial.scan(Flicker { wire, conversion: each(0..6) })
   for at, cell in trial.monitor.cells {
     :valid(millivolts) = cell.reading else continue
-    expect (F64(millivolts) - trial.rig.battery.cells[at].millivolts).abs() <= 25.0
+    expect (F64(millivolts) - sites.expected_reading(trial.rig.battery, at)).abs() <= 25.0
   }
 
   _ = trial.scan()
@@ -284,4 +284,36 @@ test "whatever else is wrong with a chip, a flicker moves no reading by over 25 
       }
     }
   }
+}
+
+// Its last wire has a kilohm, so the test currents can't vouch for its last cell.
+fn chip_in_doubt() -> Battery {
+  var battery = one_chip([3300, 3300, 3100, 3300])
+  battery.chips[0].wires[0] = :broken
+  battery.chips[0].wires[4] = :loose(1000.0)
+  battery
+}
+
+test "with no flicker, a chip that's measured again keeps its readings, ripple or not" {
+  var trial = Trial(chip_in_doubt(), Ripple { millivolts: each(0.0, 50.0), hertz: 99.0 })
+  for _ in 0..100 {
+    // The retries let the ripple slip by over 25 mV between the two plain conversions.
+    trial.rig.battery.chips[0].commands_to_miss = [:pull_up, :pull_up, :pull_down, :pull_down]
+    _ = trial.scan()
+    expect trial.rig.conversions == 10 and trial.monitor.diagnose()[1..] == [:good, :weak, :good]
+  }
+}
+
+test "two dead cells with a wire that has just broken between them are still judged" {
+  var battery = one_chip([3300, 100, 100, 3300])
+  battery.chips[0].wires[2] = :broken
+  var trial = Trial(battery)
+  _ = trial.scan()
+  expect trial.monitor.diagnose() == [:good, :dead, :dead, :good]
+}
+
+test "a flicker can't pass for that beside a cell that's off the scale" {
+  var battery = one_chip([5200, 0, 3300])
+  battery.chips[0].wires[2] = :loose(1000.0)
+  expect_flicker_moves_nothing(battery, wire: 1, steady: :dead)
 }

@@ -324,6 +324,19 @@ test "a chip that falls silent after the measuring loses its readings, and the o
   ]
 }
 
+test "a chip that's in doubt loses its readings if it isn't measured again, and no other does" {
+  var trial = Trial(small_site)
+  _ = trial.scan([
+    (0, :break_wire(0, 0)),
+    (0, :loosen_wire(0, 4, 1000)),
+    (12, :miss(0, :measure, 3)),
+    (12, :miss(1, :measure, 3)),
+  ])
+
+  expect trial.monitor.diagnose()[1..]
+    == List.filled(3, cellchain.Diagnosis.unmeasured(:no_answer)) + [:good, :good, :good, :good]
+}
+
 test "a chip that misses the second plain conversion loses its readings" {
   var trial = Trial(small_site)
   expect not trial.scan([(8, :miss(1, each(Command.measure, :read_cells), 3))])
