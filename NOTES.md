@@ -1,7 +1,9 @@
 # Notes
 
 ## Open questions about the spec
-None.
+- Does the limit of 100 µs a byte have to cover a noisy bus too? With 16 chips at that speed, under the
+  worst ripple, a retry can stop charging for a scan, and retries in both wire tests can get a 1 kΩ wire
+  blamed. For now the limit is taken to mean a clean bus, and README.md says so.
 
 ## Rules that must always hold
 1. The lowest cell is never drained.
@@ -11,7 +13,7 @@ None.
 5. Charging is allowed only while every cell has a fresh, valid reading within its limits.
 6. A bad wire isn't blamed on a cell, within README.md's limits, and a bad cell isn't blamed on a wire.
 7. Bus traffic stays small: one command serves the whole chain, and retries are limited.
-8. An ordinary inverter never gets a sound wire blamed.
+8. An ordinary inverter never gets a sound wire blamed, on a bus of up to 100 µs a byte.
 9. The lowest cell is never drained, and a cell outside its limits is never charged, on the word of
    one conversion with an open wire.
 10. A cell within its limits is never called weak or high unless most of the cells were measured.

@@ -11,7 +11,8 @@ must only panic explicitly
 
 // The hardware that the driver runs on. The importing program provides it.
 pub port Bus {
-  // Sends the request, and then fills the reply with what the chain sends back.
+  // Sends the request, and then fills the reply with what the chain sends back. If that takes over
+  // 100 us a byte, an inverter's ripple can stop the charger and get sound wires blamed.
   transfer(request: [u8], edit reply: [u8])
 
   // Returns once at least this much time has passed.

@@ -24,11 +24,15 @@ pub data Rig {
 
   // Each wait may end this much too late.
   lateness: Duration = 0s,
+
+  // Each byte takes this long, on top of the simulator's 8 us.
+  extra_per_byte: Duration = 0s,
   rng: random.Rng,
 }
 
 pub Rig is Bus {
   fn transfer(edit self, request: [u8], edit reply: [u8]) {
+    @delay(request.size)
     lift = @ripple.millivolts * (tau * @ripple.hertz * @battery.time.float_seconds()).sin()
     for edit cell in @battery.cells { cell.millivolts += lift }
     converts = [Command.measure, :pull_up, :pull_down].any(command => command.code == request[0])
@@ -43,11 +47,14 @@ pub Rig is Bus {
     @transfers.push((request[0], copy reply))
     @conversions += Int(converts)
     for edit cell in @battery.cells { cell.millivolts -= lift }
+    @delay(reply.size)
   }
 
   fn wait(edit self, time: Duration) { @battery.pass_time(time + @lateness * @rng.below(2)) }
   fn now(self) -> Duration { @battery.time }
 }
+
+fn Rig.delay(edit self, bytes: Size) { @battery.pass_time(@extra_per_byte * bytes) }
 
 pub data Trial { rig: Rig, monitor: Monitor }
 
