@@ -11,6 +11,7 @@ import ./driver/charging
 import ./driver/diagnosis
 import ./driver/link { Link, Pause, Sample }
 import ./driver/record
+import ./driver/replies
 import ./driver/requests
 import ./driver/saved
 import ./driver/settings
@@ -266,6 +267,10 @@ pub fn Monitor.scan(edit self) uses protocol.Bus {
 
   claim Link.drain called or @cells.all(cell => not cell.is_draining)
 
+  // A status from beyond the last chip counts in just the scan that hears it, which drains nothing.
+  claim (@link.extra_answers > 0) == replies.has_heard(@link.chips.size)
+  claim Link.drain never called or not @may_have_unlisted_cells()
+
   // A request ends just when it's met, and then the scan that ends it gives its cell no favor.
   claim requests.follows_rules(old @drain_request, @drain_request, @cells)
   claim every Planner.choose(requested: favored) returned _ { favored == @drain_request?.cell }
@@ -295,6 +300,7 @@ pub fn Monitor.scan(edit self) uses protocol.Bus {
 }
 
 fn Monitor.read_and_balance(edit self) {
+  claim (@link.extra_answers > 0) == replies.has_heard(@link.chips.size)
   claim balance.keeps_heat_limits(@cells, @samples, old @limits, old @heat)
   claim every Bus.transfer(request, _) returned _ {
     if switches.is_drain(request) {
@@ -540,7 +546,7 @@ fn Monitor.measure(edit self) {
   claim Bus.transfer.calls.size <= 30
   claim Bus.transfer.calls.size <= 18 or @cells.any(cell => cell.reading is :invalid(_))
   claim Link.convert(command: :measure).calls.size == 1
-  claim switches.sent_no_drain()
+  claim switches.sent_no_drain() and replies.asked_no_status()
   claim Bus.now called and Bus.now.calls[0].result == @measured_at
   claim before Link.convert { Bus.now called }
   claim before Link.convert(_, command) { (command is :measure) == (Link.convert never called) }
@@ -577,7 +583,7 @@ fn Monitor.measure(edit self) {
 fn Monitor.measure_again(edit self) {
   proved require every cell in @cells { is_well_founded(cell, @samples, @tester) }
   claim Bus.transfer.calls.size <= 6
-  claim switches.sent_no_drain()
+  claim switches.sent_no_drain() and replies.asked_no_status()
   claim Link.convert(command: :measure).calls.size == 1
   claim is_plain_conversion(@second_samples)
   claim every cell in @cells {

@@ -154,6 +154,7 @@ pub fn Link.convert(edit self, command: Command, edit samples: [Sample?]) {
   require samples.size == @chips.size
   claim Bus.transfer.calls.size <= 2 * max_attempts
   claim switches.sent_no_drain()
+  claim replies.asked_no_status()
 
   // Each request for results follows a new command of the right kind, and time to carry it out.
   claim before Link.read_cells {

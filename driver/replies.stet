@@ -29,6 +29,10 @@ pub spec fn has_heard(chip: Int) -> Bool {
   }
 }
 
+pub spec fn asked_no_status() -> Bool {
+  every Bus.transfer(request, _) returned _ { not is_request(request, :read_status) }
+}
+
 pub spec fn has_status(reply: [u8], chip: Int, conversions: u8, conducting: u16) -> Bool {
   start = chip * status_block_size
   has_any_status(reply, chip)

@@ -9,6 +9,7 @@ must only panic explicitly
 import ../protocol { Bus, CellCount, Millivolts, channels_per_chip, full_scale }
 import ./cells { Channel, Fault, Wire }
 import ./link { Link, Sample }
+import ./replies
 import ./switches
 
 // How much a cell's own voltage may differ between two conversions. An inverter's ripple may be
@@ -61,7 +62,7 @@ pub fn WireTester.new(chip_count: Size) -> WireTester {
 // between the two conversions looks like a swing, so a test that finds one is repeated.
 pub fn WireTester.run(edit self, edit link: Link, measured: [Sample?]) {
   require link.chips.size == @chip_count, measured.size == @chip_count
-  claim switches.sent_no_drain()
+  claim switches.sent_no_drain() and replies.asked_no_status()
   claim Bus.transfer.calls.size <= 24
   claim Bus.transfer.calls.size <= 12 or any chip, cell_count in link.cells_per_chip {
     any wire in 0..=cell_count { not @has_passed(chip, wire) }
