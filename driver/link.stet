@@ -44,7 +44,8 @@ pub type Link {
   pub readonly cells_per_chip: List<CellCount>,
   pub readonly chips: List<Chip>,
 
-  // How many replies since the latest pause began had a status from beyond the last chip.
+  // How many replies since the latest pause began had a status from beyond the last chip. The count
+  // stops at two, which is more than one stray reply can explain.
   pub readonly extra_answers: Size = 0,
 
   // When the first conversion since the latest pause began.
@@ -123,7 +124,12 @@ fn Link.read_status(edit self, block_count: Size) {
   claim last Bus.transfer(request, reply) returned _
     and replies.is_request(request, :read_status)
     and every at, chip in @chips { takes_status(chip, (old @chips)[at], reply, at) }
-  claim @extra_answers == old @extra_answers + Int(replies.has_heard(@chips.size))
+  claim @extra_answers
+    == if replies.has_heard(@chips.size) {
+      min(old @extra_answers + 1, 2)
+    } else {
+      old @extra_answers
+    }
 
   size = protocol.status_block_size
   Bus.transfer(frame(:read_status), edit @buffer[..block_count * size])
@@ -136,7 +142,9 @@ fn Link.read_status(edit self, block_count: Size) {
   }
 
   end = @chips.size * size
-  if block_count > @chips.size and is_status(@buffer[end..end + size]) { @extra_answers += 1 }
+  if block_count > @chips.size and is_status(@buffer[end..end + size]) {
+    @extra_answers = min(@extra_answers + 1, 2)
+  }
 }
 
 // An idle line that drops low can read ff ff 00 00 00. That has a good CRC, but it tells of

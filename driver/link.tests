@@ -79,7 +79,7 @@ test "a pause isn't confirmed by a chip's earlier answer" {
 test "an extra chip is heard even from beyond a silent one" {
   var link = Link([12])
   Bus.chips[0].commands_to_miss = List.filled(max_attempts, :read_status)
-  expect link.pause() == :unconfirmed and link.extra_answers == max_attempts
+  expect link.pause() == :unconfirmed and link.extra_answers == 2
 }
 
 // A resistor is on for just the first request.
