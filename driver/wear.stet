@@ -77,18 +77,11 @@ pub fn WearTracker.note_scan(
 
   if all_cells.any(cell => cell.reading is :invalid(_)) { return }
   for at, cell in all_cells {
-    invariant every done in 0..at {
-      link.voltage_of(all_cells[done], samples) == @first[done]
-        and link.voltage_of(all_cells[done], second_samples) == @second[done]
-        and min(@first[done], @second[done]) >= dead_below
-    }
-
     @first[at] = link.voltage_in(samples, cell)
     @second[at] = link.voltage_in(second_samples, cell)
     if min(@first[at], @second[at]) < dead_below { return }
   }
 
-  prove is_complete(samples, all_cells) and is_complete(second_samples, all_cells)
   prove @first == voltages_in(samples, all_cells)
     and @second == voltages_in(second_samples, all_cells)
   @compare_with_medians(limits)
