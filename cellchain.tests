@@ -1,6 +1,7 @@
 import sim
 import tasks
 import ./simulator { Battery }
+import ./tests/batteries { one_chip, set_voltages }
 
 const layout: List<CellCount> = [4, 3]
 const heat: Heat = Heat { resistor_ohms: 33, board_milliwatts: 1300 }
@@ -75,7 +76,7 @@ test "a stuck resistor is named, and no earlier reading outlives it" {
 }
 
 test "a resistor that's stuck beyond a cut doesn't make the cell before it look overcharged" {
-  Bus.set_voltages([3620, 3620, 3620, 3620, 3620, 3620, 3620])
+  set_voltages(edit Bus.cells, [3620, 3620, 3620, 3620, 3620, 3620, 3620])
   Bus.cells[4].is_resistor_stuck = true
   Bus.cut_after = 1
   var monitor = new_monitor()
@@ -191,10 +192,6 @@ test "a bad cell and a bad wire in the same battery are told apart" {
   ]
 }
 
-fn Battery.set_voltages(edit self, voltages: [Int]) {
-  for i, millivolts in voltages { @cells[i].millivolts = F64(millivolts) }
-}
-
 test "a broken wire doesn't get a good cell called weak" {
   var battery = Battery([4], 3300.0)
   battery.cells[3].millivolts = 3500.0
@@ -213,8 +210,7 @@ test "a broken wire doesn't get a good cell called weak" {
 }
 
 fn first_with_wire_2_broken(voltages: [Int]) -> Diagnosis {
-  var battery = Battery([voltages.size], 0.0)
-  battery.set_voltages(voltages)
+  var battery = one_chip(voltages)
   battery.chips[0].wires[2] = :broken
   with Bus = edit battery { scanned([voltages.size]).diagnose()[0] }
 }
@@ -225,7 +221,7 @@ test first_with_wire_2_broken {
 }
 
 test "the chosen cells drain until the next scan, which isn't misled by them" {
-  Bus.set_voltages([3500, 3450, 3550, 3600, 3590, 3450, 3520])
+  set_voltages(edit Bus.cells, [3500, 3450, 3550, 3600, 3590, 3450, 3520])
   var monitor = scanned()
   expect Bus.draining() == [0, 3, 6]
   expect monitor.cells.map(cell => cell.is_draining)
@@ -237,7 +233,7 @@ test "the chosen cells drain until the next scan, which isn't misled by them" {
 }
 
 test "a chip that misses a new choice doesn't keep its old one" {
-  Bus.set_voltages([3450, 3450, 3450, 3600, 3550, 3450, 3450])
+  set_voltages(edit Bus.cells, [3450, 3450, 3450, 3600, 3550, 3450, 3450])
   var monitor = scanned()
   Bus.cells[4].millivolts = 3640.0
   Bus.chips[0].commands_to_miss = [:pause, :drain]
@@ -248,7 +244,7 @@ test "a chip that misses a new choice doesn't keep its old one" {
 test "a cut during draining delays the readings until the chips beyond it have timed out" {
   var monitor = new_monitor()
   Bus.wait(1h)
-  Bus.set_voltages([3450, 3450, 3450, 3450, 3600, 3450, 3450])
+  set_voltages(edit Bus.cells, [3450, 3450, 3450, 3450, 3600, 3450, 3450])
   monitor.scan()
   Bus.cut_after = 1
   for _ in 0..4 {
@@ -261,7 +257,7 @@ test "a cut during draining delays the readings until the chips beyond it have t
 }
 
 test "nothing is drained with a bad wire, unlisted cells or old readings" {
-  Bus.set_voltages([3600, 3450, 3450, 3450, 3450, 3450, 3450])
+  set_voltages(edit Bus.cells, [3600, 3450, 3450, 3450, 3450, 3450, 3450])
   _ = scanned([4, 2])
   expect Bus.draining() == []
   var slow = Monitor(layout, lifepo4, heat, Timing { max_age: 1ms })
@@ -273,7 +269,7 @@ test "nothing is drained with a bad wire, unlisted cells or old readings" {
 }
 
 test "a board with a broken thermometer drains nothing, and the others carry on" {
-  Bus.set_voltages([3600, 3450, 3450, 3450, 3450, 3600, 3450])
+  set_voltages(edit Bus.cells, [3600, 3450, 3450, 3450, 3450, 3600, 3450])
   Bus.chips[0].has_broken_thermometer = true
   expect scanned().charging() is :allowed_until(_) and Bus.draining() == [5]
 }
@@ -297,7 +293,7 @@ test "a healthy scan of 16 chips takes under 100 ms" {
 
 test "an NMC battery has its own limits" {
   var monitor = Monitor(layout, nmc, heat)
-  Bus.set_voltages([2800, 3900, 3300, 3901, 3300, 3300, 4200])
+  set_voltages(edit Bus.cells, [2800, 3900, 3300, 3901, 3300, 3300, 4200])
   monitor.scan()
   expect monitor.charging() is :allowed_until(_) and Bus.draining() == [3, 6]
   Bus.cells[2].millivolts = each(2799.0, 4201.0)
@@ -306,7 +302,7 @@ test "an NMC battery has its own limits" {
 }
 
 test "an unlisted cell is noticed even if it's nearly dead, and lies beyond a dead one" {
-  Bus.set_voltages([3300, 3300, 0, 501])
+  set_voltages(edit Bus.cells, [3300, 3300, 0, 501])
   expect scanned([2, 3]).charging() == :refused(:unlisted_cells)
 }
 

@@ -1,19 +1,12 @@
 // Runs a battery under any limits that are accepted, to see that none of them does harm.
 
-import cellchain { Heat, Limits, Monitor }
+import cellchain { Limits }
 import cellchain/protocol { Bus }
 import cellchain/simulator { Battery }
 import ./trials { Trial }
 
-fn trial_under(limits: Limits) -> Trial {
-  var trial = Trial(Battery([4], 0.0))
-  heat = Heat { resistor_ohms: 33, board_milliwatts: 1300 }
-  trial.monitor = with Bus = edit trial.rig { Monitor([4], limits, heat) }
-  trial
-}
-
 test "a dead cell isn't charged, and the others aren't drained toward it" (limits: Limits) {
-  var trial = trial_under(limits)
+  var trial = Trial(Battery([4], 0.0), limits: limits)
   others = each(3500, limits.highest)
   trial.scan_at([others, others, each(0, 300, 499), others])
   expect trial.monitor.diagnose()[2] == :dead and trial.rig.battery.draining() == []
@@ -22,7 +15,7 @@ test "a dead cell isn't charged, and the others aren't drained toward it" (limit
 
 test "a cell that's always the same distance behind isn't worn" (limits: Limits) {
   lag = each(limits.margin, limits.margin + 1, limits.tolerance, limits.tolerance + 1)
-  var trial = trial_under(limits)
+  var trial = Trial(Battery([4], 0.0), limits: limits)
 
   // Past the chips' full scale, the cell wouldn't read the same distance behind.
   charged = min(limits.drain_above + lag + 1, protocol.full_scale)

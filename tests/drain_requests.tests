@@ -1,22 +1,17 @@
 // Asks for one cell to be drained down to a target, as an agent does after fitting a new one.
 
-import cellchain { DrainRequest, Heat, Monitor, NotInLayout, TargetOutsideLimits }
+import cellchain { DrainRequest, NotInLayout, TargetOutsideLimits }
 import random
-import cellchain/protocol { Bus }
+import cellchain/protocol
 import cellchain/simulator { Battery }
+import ./batteries { one_chip }
 import ./trials { Flicker, Ripple, Trial }
 
 const with_new_cell: List<Int> = [3250, 3250, 3380, 3250]
 const standing: DrainRequest = DrainRequest { cell: 2, target: 3300 }
 
-fn starting_at(voltages: [Int]) -> Trial {
-  var battery = Battery([voltages.size], 0.0)
-  for at, millivolts in voltages { battery.cells[at].millivolts = F64(millivolts) }
-  Trial(battery)
-}
-
 fn with_request() -> Trial {
-  var trial = starting_at(with_new_cell)
+  var trial = Trial(one_chip(with_new_cell))
   trial.monitor.request_drain(cell: 2, target: 3300)
   trial
 }
@@ -66,7 +61,7 @@ test "a request ends even if another cell has no reading" {
 }
 
 test "it doesn't while its own cell has none" {
-  var trial = starting_at([3250, 3250, 3290, 3250])
+  var trial = Trial(one_chip([3250, 3250, 3290, 3250]))
   _ = trial.scan()
   trial.monitor.request_drain(cell: 2, target: 3300)
   match each(0..3) {
@@ -86,7 +81,7 @@ fn Trial.next_drains(edit self) -> List<Int> {
 }
 
 test "a requested cell is drained below the voltage where draining starts" {
-  var trial = starting_at(with_new_cell)
+  var trial = Trial(one_chip(with_new_cell))
   expect trial.next_drains() == []
   bytes_moved = trial.rig.battery.bytes_moved
   trial.monitor.request_drain(cell: 2, target: 3300)
@@ -117,9 +112,7 @@ test "a request that has ended doesn't come back" {
 }
 
 fn drained_with(board_milliwatts: u16) -> List<Int> {
-  var trial = starting_at([3500, 3250, 3380, 3250])
-  heat = Heat { resistor_ohms: 33, board_milliwatts }
-  trial.monitor = with Bus = edit trial.rig { Monitor([4], cellchain.lifepo4, heat) }
+  var trial = Trial(one_chip([3500, 3250, 3380, 3250]), board_milliwatts: board_milliwatts)
   trial.monitor.request_drain(cell: 2, target: 3300)
   drained = trial.next_drains()
   trial.monitor.cancel_drain_request()
@@ -133,7 +126,7 @@ test drained_with {
 }
 
 test "only the latest request that was accepted counts" {
-  var trial = starting_at([3380, 3250, 3380, 3250])
+  var trial = Trial(one_chip([3380, 3250, 3380, 3250]))
   trial.monitor.request_drain(cell: 2, target: 3300)
   trial.monitor.request_drain(cell: 0, target: 3320)
   for cell in [4, -1] {
@@ -161,14 +154,14 @@ test "a request waits for a broken wire to be mended" {
 }
 
 test "ordinary balancing can still drain a cell that's below its target" {
-  var trial = starting_at([3250, 3250, 3450, 3250])
+  var trial = Trial(one_chip([3250, 3250, 3450, 3250]))
   trial.monitor.request_drain(cell: 2, target: 3500)
   expect trial.next_drains() == [2]
   expect trial.monitor.drain_request is none
 }
 
 test "but such a cell doesn't go ahead of a fuller neighbor" {
-  var trial = starting_at([3250, 3550, 3450, 3250])
+  var trial = Trial(one_chip([3250, 3550, 3450, 3250]))
   trial.monitor.request_drain(cell: 2, target: each(3450, 3500))
   expect trial.next_drains() == [1]
 }

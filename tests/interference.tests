@@ -4,6 +4,7 @@ import cellchain { Diagnosis, Reading }
 import random
 import cellchain/protocol { CellCount, Command }
 import cellchain/simulator { Battery }
+import ./batteries { one_chip }
 import ./sites
 import ./trials { Flicker, Ripple, Trial }
 
@@ -103,12 +104,6 @@ test "a cell that the ripple carries across its limit doesn't cast doubt on its 
     expect may_charge == (trial.monitor.diagnose()[2] is not :overcharged)
     expect trial.rig.battery.draining().has(2)
   }
-}
-
-fn one_chip(voltages: [Int]) -> Battery {
-  var battery = Battery([voltages.size], 0.0)
-  for at, millivolts in voltages { battery.cells[at].millivolts = F64(millivolts) }
-  battery
 }
 
 // A wire that opens as one scan ends is still displaced when the next begins. No scan makes a

@@ -1,10 +1,11 @@
 // A monitor on a battery that can feed an inverter, or have a wire that opens for an instant.
 
-import cellchain { Monitor }
+import cellchain { Heat, Limits, Monitor }
 import math { tau }
 import random
 import cellchain/protocol { Bus, CellCount, Command }
 import cellchain/simulator { Battery }
+import ./batteries { one_chip, set_voltages }
 
 // A sine wave on every cell, which reaches this many millivolts either way.
 pub data Ripple { millivolts: F64 = 0.0, hertz: F64 = 100.0 }
@@ -58,11 +59,17 @@ fn Rig.delay(edit self, bytes: Size) { @battery.pass_time(@extra_per_byte * byte
 
 pub data Trial { rig: Rig, monitor: Monitor }
 
-pub fn Trial.new(take battery: Battery, ripple: Ripple = Ripple {}, seed: Int = 0) -> Trial {
+pub fn Trial.new(
+  take battery: Battery,
+  ripple: Ripple = Ripple {},
+  seed: Int = 0,
+  limits: Limits = cellchain.lifepo4,
+  board_milliwatts: u16 = 1300,
+) -> Trial {
   layout = battery.chips.map(chip => CellCount(chip.wires.size - 1))
-  heat = cellchain.Heat { resistor_ohms: 33, board_milliwatts: 1300 }
+  heat = Heat { resistor_ohms: 33, board_milliwatts }
   var rig = Rig { battery, ripple, rng: random.new(seed) }
-  monitor = with Bus = edit rig { Monitor(layout, cellchain.lifepo4, heat) }
+  monitor = with Bus = edit rig { Monitor(layout, limits, heat) }
   Trial { rig, monitor }
 }
 
@@ -79,13 +86,13 @@ pub fn Trial.scan(edit self, flicker: Flicker? = none) -> Bool {
 }
 
 pub fn Trial.scan_at(edit self, voltages: [Int], flicker: Flicker? = none) {
-  for at, millivolts in voltages { @rig.battery.cells[at].millivolts = F64(millivolts) }
+  set_voltages(edit @rig.battery.cells, voltages)
   _ = @scan(flicker)
 }
 
 // Makes a battery of one chip, and scans it at each list of voltages in turn.
 pub fn after_scans(scans: [List<Int>]) -> Trial {
-  var trial = Trial(Battery([scans[0].size], 0.0))
+  var trial = Trial(one_chip(scans[0]))
   for voltages in scans { trial.scan_at(voltages) }
   trial
 }
