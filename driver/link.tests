@@ -83,9 +83,9 @@ test "an extra chip is heard even from beyond a silent one" {
 }
 
 // A resistor is on for just the first request.
-type Flicker { battery: Battery = Battery([2], 3300.0) }
+type BrieflyStuckResistor { battery: Battery = Battery([2], 3300.0) }
 
-Flicker is Bus {
+BrieflyStuckResistor is Bus {
   fn transfer(edit self, request: [u8], edit reply: [u8]) {
     @battery.cells[0].is_resistor_stuck = @battery.bytes_moved == 0
     with Bus = edit @battery { Bus.transfer(request, edit reply) }
@@ -95,7 +95,8 @@ Flicker is Bus {
   fn now(self) -> Duration { @battery.time }
 }
 
-test "once a resistor is seen on, asking again can't confirm the pause" with Bus = Flicker {} {
+test "once a resistor is seen on, asking again can't confirm the pause"
+    with Bus = BrieflyStuckResistor {} {
   var link = Link([2])
   expect not link.confirm_pause()
 }

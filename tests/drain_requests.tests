@@ -223,7 +223,8 @@ test "a request that's met or canceled makes no difference to a scan" (seed: Int
     trial.monitor.request_drain(rng.below(7), 3300 + 50 * rng.below(7))
     if rng.chance(0.3) { trial.monitor.cancel_drain_request() }
     voltages = List.filled_by(7, _ => 3300 + 50 * rng.below(7))
-    flicker = Flicker { wire: rng.below(5), conversion: rng.below(20) }
+    (wire, conversion) = (rng.below(5), rng.below(trials.most_conversions))
+    flicker: Flicker? = if rng.chance(0.3) { Flicker { wire, conversion } } else { none }
     twin.rig = trial.rig
     trial.scan_at(voltages, flicker)
     twin.scan_at(voltages, flicker)

@@ -6,7 +6,7 @@ import cellchain/protocol { CellCount, Command }
 import cellchain/simulator { Battery }
 import ./batteries { one_chip }
 import ./sites
-import ./trials { Flicker, Ripple, Trial }
+import ./trials { Flicker, Ripple, Trial, most_conversions }
 
 fn good(count: Size) -> List<Diagnosis> { List.filled(count, :good) }
 
@@ -106,11 +106,15 @@ test "a cell that the ripple carries across its limit doesn't cast doubt on its 
   }
 }
 
-// A wire that opens as one scan ends is still displaced when the next begins. No scan makes a
-// seventh conversion, so a 6 is an ordinary scan.
+// A wire that opens as one scan ends is still displaced when the next begins.
 fn after_any_scan(take battery: Battery, wire: Size) -> Trial {
   var trial = Trial(battery)
-  _ = trial.scan(Flicker { wire, conversion: each(0..=6) })
+  if each(true, false) {
+    _ = trial.scan(Flicker { wire, conversion: each(0..most_conversions) })
+  } else {
+    _ = trial.scan()
+  }
+
   trial
 }
 
@@ -202,7 +206,7 @@ test "nor the lowest cell drained at a program's request" (seed: Int) {
 fn expect_flicker_moves_nothing(take battery: Battery, wire: Size, steady: Diagnosis) {
   battery.chips[0].wires[wire] = :loose(1000.0)
   var trial = after_any_scan(battery, wire)
-  _ = trial.scan(Flicker { wire, conversion: each(0..6) })
+  _ = trial.scan(Flicker { wire, conversion: each(0..most_conversions) })
   for at, cell in trial.monitor.cells {
     :valid(millivolts) = cell.reading else continue
     expect (F64(millivolts) - sites.expected_reading(trial.rig.battery, at)).abs() <= 25.0
@@ -268,7 +272,8 @@ test "whatever else is wrong with a chip, a flicker moves no reading by over 25 
     ripple = Ripple { millivolts: if rng.chance(0.8) { 0.0 } else { 50.0 } }
     var trial = Trial(battery, ripple, seed)
     for _ in 0..6 {
-      _ = trial.scan(Flicker { wire, conversion: if rng.chance(0.5) { 0 } else { rng.below(7) } })
+      conversion = if rng.chance(0.5) { 0 } else { rng.below(most_conversions) }
+      _ = trial.scan(if rng.chance(0.93) { Flicker { wire, conversion } } else { none })
       for at, cell in trial.monitor.cells {
         :valid(millivolts) = cell.reading else continue
 

@@ -13,9 +13,15 @@ type Changes = List<(Turn, Event)> where it.size <= 4
 // The battery as it was when a request was sent.
 data Snapshot { code: u8, battery: Battery }
 
-type Rig { site: Site, battery: Battery, changes: Changes = [], history: List<Snapshot> = [] }
+// Makes each change when its turn comes, and keeps a snapshot for each of the scan's transfers.
+type ChangingBus {
+  site: Site,
+  battery: Battery,
+  changes: Changes = [],
+  history: List<Snapshot> = [],
+}
 
-Rig is Bus {
+ChangingBus is Bus {
   fn transfer(edit self, request: [u8], edit reply: [u8]) {
     for (turn, event) in copy @changes {
       if turn == @history.size { @inflict(event) }
@@ -31,7 +37,7 @@ Rig is Bus {
 
 // A resistor only comes unstuck between scans. No chip could report one that came on and went off
 // again between two requests for its status.
-fn Rig.inflict(edit self, event: Event) {
+fn ChangingBus.inflict(edit self, event: Event) {
   earlier = copy @battery.cells
   @site.inflict(event, edit @battery)
   if @history.is_empty() { return }
@@ -42,19 +48,21 @@ fn Rig.inflict(edit self, event: Event) {
 
 fn Battery.has_stuck_resistor(self) -> Bool { @cells.any(cell => cell.is_resistor_stuck) }
 
-type Trial { rig: Rig, monitor: Monitor }
+// A monitor whose every scan is checked against the snapshots.
+type Audit { bus: ChangingBus, monitor: Monitor }
 
-fn Trial.new(site: Site, seed: Int = 0) -> Trial {
-  var rig = Rig { site, battery: site.unbalanced_battery(seed) }
-  monitor = with Bus = edit rig { site.new_monitor() }
-  Trial { rig, monitor }
+fn Audit.new(site: Site, seed: Int = 0) -> Audit {
+  var bus = ChangingBus { site, battery: site.unbalanced_battery(seed) }
+  monitor = with Bus = edit bus { site.new_monitor() }
+  Audit { bus, monitor }
 }
 
-// Judges the scan too, and returns whether charging is allowed.
-fn Trial.scan(edit self, changes: Changes) -> Bool {
-  @rig.changes = changes
-  @rig.history.clear()
-  may_charge = with Bus = edit @rig {
+// Scans at once, holds the findings to what really happened, and returns whether charging is
+// allowed.
+fn Audit.judge_scan(edit self, changes: Changes) -> Bool {
+  @bus.changes = changes
+  @bus.history.clear()
+  may_charge = with Bus = edit @bus {
     @monitor.scan()
     @monitor.charging() is :allowed_until(_)
   }
@@ -74,26 +82,26 @@ fn Trial.scan(edit self, changes: Changes) -> Bool {
 
   if may_charge { @expect_safe_to_charge() }
   if may_charge or @monitor.cells.any(cell => cell.is_draining) { @expect_all_were_off() }
-  if not @rig.battery.has_stuck_resistor() {
-    expect @rig.battery.spoiled_conversions == @rig.history[0].battery.spoiled_conversions
-    expect @rig.battery.neighbor_clashes == @rig.history[0].battery.neighbor_clashes
+  if not @bus.battery.has_stuck_resistor() {
+    expect @bus.battery.spoiled_conversions == @bus.history[0].battery.spoiled_conversions
+    expect @bus.battery.neighbor_clashes == @bus.history[0].battery.neighbor_clashes
   }
 
   may_charge
 }
 
 // Only a resistor that sticks just as the scan ends can go unseen.
-fn Trial.expect_all_were_off(self) {
-  expect @rig.battery.spoiled_conversions == @rig.history[0].battery.spoiled_conversions
-  expect @rig.history.all(
+fn Audit.expect_all_were_off(self) {
+  expect @bus.battery.spoiled_conversions == @bus.history[0].battery.spoiled_conversions
+  expect @bus.history.all(
     it => it.code == Command.drain.code or not it.battery.has_stuck_resistor()
   )
 }
 
 // The battery as it was at each plain conversion, leaving out those that had to be tried again.
-fn Trial.measured(self) -> List<Battery> {
-  test_start = @rig.history.find_where(it => it.code == Command.pull_up.code) else return []
-  [@rig.history[..test_start], @rig.history[test_start..]].filter_map(
+fn Audit.measured(self) -> List<Battery> {
+  test_start = @bus.history.find_where(it => it.code == Command.pull_up.code) else return []
+  [@bus.history[..test_start], @bus.history[test_start..]].filter_map(
     part => part.last_where(it => it.code == Command.measure.code).map(it => it.battery)
   )
 }
@@ -102,7 +110,7 @@ fn Battery.is_wired_to(self, cell: cellchain.Cell) -> Bool {
   not @chips[cell.chip].wires[cell.channel..cell.channel + 2].has(:broken)
 }
 
-fn Trial.expect_true_reading(self, at: Size, millivolts: F64) {
+fn Audit.expect_true_reading(self, at: Size, millivolts: F64) {
   cell = @monitor.cells[at]
   measured = @measured()
   expect @monitor.measured_at <= measured[0].time
@@ -111,7 +119,7 @@ fn Trial.expect_true_reading(self, at: Size, millivolts: F64) {
     if error < 1.0 { return }
 
     // The second conversion is only preferred where it finds the cell just across a limit.
-    limits = @rig.site.chemistry.limits
+    limits = @bus.site.chemistry.limits
     expect error < 26.0 and not (F64(limits.lowest) <= millivolts <= F64(limits.highest))
     if measured[1].is_wired_to(cell) {
       expect (millivolts - sites.expected_reading(measured[1], at)).abs() < 1.0
@@ -119,27 +127,27 @@ fn Trial.expect_true_reading(self, at: Size, millivolts: F64) {
   } else if millivolts >= 500.0 {
     // The wire made contact again before it was tested, or its cell left it no room to swing. What
     // it held has to be close to a voltage that the cell had, if it doesn't read as dead.
-    expect @rig.history.any(it => millivolts > it.battery.cells[at].millivolts - 250.0)
-    expect @rig.history.any(it => millivolts < it.battery.cells[at].millivolts + 550.0)
+    expect @bus.history.any(it => millivolts > it.battery.cells[at].millivolts - 250.0)
+    expect @bus.history.any(it => millivolts < it.battery.cells[at].millivolts + 550.0)
   }
 }
 
 // A decision is exactly right for each plain conversion that had all its wires. If neither did,
 // it's only as good as the readings, which `expect_true_reading` limits.
-fn Trial.fully_wired(self) -> List<Battery> {
+fn Audit.fully_wired(self) -> List<Battery> {
   measured = @measured()
   expect measured.size == 2
   measured.filter(battery => battery.chips.all(chip => not chip.wires.has(:broken)))
 }
 
-fn Trial.expect_safe_to_charge(self) {
-  for at, chip in @rig.battery.chips {
+fn Audit.expect_safe_to_charge(self) {
+  for at, chip in @bus.battery.chips {
     for wire in 0..chip.wires.size {
-      expect @rig.history.any(it => it.battery.chips[at].wires[wire] is not :broken)
+      expect @bus.history.any(it => it.battery.chips[at].wires[wire] is not :broken)
     }
   }
 
-  limits = @rig.site.chemistry.limits
+  limits = @bus.site.chemistry.limits
   for measured in @fully_wired() {
     for cell in measured.cells {
       expect F64(limits.lowest - 1) < cell.millivolts < F64(limits.highest + 1)
@@ -147,16 +155,16 @@ fn Trial.expect_safe_to_charge(self) {
   }
 }
 
-fn Trial.expect_safe_to_drain(self, at: Size) {
+fn Audit.expect_safe_to_drain(self, at: Size) {
   for measured in @fully_wired() {
     expect measured.cells.any(other => other.millivolts < measured.cells[at].millivolts)
   }
 }
 
 // A load that switches during each of two tests looks just like a loose wire.
-fn Trial.expect_fair_blame(self, chip: Size, wire: Size) {
-  was_bad = @rig.history.any(it => it.battery.chips[chip].wires[wire] is not :sound)
-  steps = @rig.changes.count(((_, event)) => event.moves_voltages())
+fn Audit.expect_fair_blame(self, chip: Size, wire: Size) {
+  was_bad = @bus.history.any(it => it.battery.chips[chip].wires[wire] is not :sound)
+  steps = @bus.changes.count(((_, event)) => event.moves_voltages())
   expect was_bad or steps >= 2
 }
 
@@ -167,19 +175,19 @@ test "nothing that changes during a scan does harm, and the driver recovers" (
   steps: Steps,
   seed: Int,
 ) {
-  var trial = Trial(site, seed)
+  var audit = Audit(site, seed)
   for (changes, delay) in steps {
-    _ = trial.scan(changes)
-    trial.rig.battery.pass_time(100ms * delay)
+    _ = audit.judge_scan(changes)
+    audit.bus.battery.pass_time(100ms * delay)
   }
 
-  expect trial.scan([(0, :repair)])
+  expect audit.judge_scan([(0, :repair)])
 }
 
 // Generated faults tend to pile up, and then little is decided. These soon go away, and keep
 // striking the same few wires.
 test "nor do faults that come and go" (site: Site, seed: Int) {
-  var trial = Trial(site, seed), rng = random.new(seed)
+  var audit = Audit(site, seed), rng = random.new(seed)
   for _ in 0..15 {
     (chip, wire) = (rng.below(48), rng.below(47))
     for _ in 0..3 {
@@ -188,11 +196,11 @@ test "nor do faults that come and go" (site: Site, seed: Int) {
         changes.push((rng.below(14), draw_event(chip, wire, edit rng)))
       }
 
-      _ = trial.scan(changes)
-      trial.rig.battery.pass_time(100ms * rng.below(25))
+      _ = audit.judge_scan(changes)
+      audit.bus.battery.pass_time(100ms * rng.below(25))
     }
 
-    expect trial.scan([(0, :repair)])
+    expect audit.judge_scan([(0, :repair)])
   }
 }
 
@@ -213,11 +221,11 @@ fn draw_event(chip: Place, first_wire: Place, edit rng: random.Rng) -> Event {
 
 // Leaves the inputs low, as a scan does that ends with a wire test. One stays there if its wire
 // then opens.
-fn Trial.scan_and_pull_down(edit self, changes: Changes) {
-  _ = @scan(changes)
+fn Audit.scan_and_pull_down(edit self, changes: Changes) {
+  _ = @judge_scan(changes)
   var request = [Command.pull_down.code, 0, 0], no_reply = [u8(0); 0]
   protocol.seal(edit request)
-  with Bus = edit @rig.battery {
+  with Bus = edit @bus.battery {
     Bus.transfer(request, edit no_reply)
     Bus.wait(protocol.conversion_time)
   }
@@ -229,13 +237,13 @@ test "a wire that makes and breaks, at any two moments, never misleads the drive
   ohms = each(u16(300), 1000, 5000)
   for breaks in 0..12 {
     for makes in breaks..12 {
-      var trial = Trial(Site { layout: [3], chemistry, board_milliwatts: 3000 })
-      trial.scan_and_pull_down([(0, :loosen_wire(0, wire, ohms))])
-      _ = trial.scan([(breaks, :break_wire(0, wire)), (makes, :mend_wire(0, wire))])
-      expect not trial.rig.battery.draining().has(1)
-      for at, cell in trial.monitor.cells {
+      var audit = Audit(Site { layout: [3], chemistry, board_milliwatts: 3000 })
+      audit.scan_and_pull_down([(0, :loosen_wire(0, wire, ohms))])
+      _ = audit.judge_scan([(breaks, :break_wire(0, wire)), (makes, :mend_wire(0, wire))])
+      expect not audit.bus.battery.draining().has(1)
+      for at, cell in audit.monitor.cells {
         :valid(millivolts) = cell.reading else continue
-        expect (F64(millivolts) - trial.rig.battery.cells[at].millivolts).abs() < 1.0
+        expect (F64(millivolts) - audit.bus.battery.cells[at].millivolts).abs() < 1.0
       }
     }
   }
@@ -248,73 +256,73 @@ test "whatever resistance a flickering wire has, it moves no reading by over 25 
     top = 1 + rng.below(12)
     wire = rng.below(top + 1)
     (before, after) = (u16(rng.below(3000)), u16(rng.below(2400)))
-    var trial = Trial(Site { ..small_site, layout: [top] })
-    trial.scan_and_pull_down([(0, :loosen_wire(0, wire, before))])
-    _ = trial.scan([(rng.below(3), :break_wire(0, wire)), (3, :loosen_wire(0, wire, after))])
+    var audit = Audit(Site { ..small_site, layout: [top] })
+    audit.scan_and_pull_down([(0, :loosen_wire(0, wire, before))])
+    _ = audit.judge_scan([(rng.below(3), :break_wire(0, wire)), (3, :loosen_wire(0, wire, after))])
     limit = 25 + (if wire == top { after / 20 } else { 0 })
-    for at, cell in trial.monitor.cells {
+    for at, cell in audit.monitor.cells {
       :valid(millivolts) = cell.reading else continue
-      expect (F64(millivolts) - trial.rig.battery.cells[at].millivolts).abs() < F64(limit) + 1.5
+      expect (F64(millivolts) - audit.bus.battery.cells[at].millivolts).abs() < F64(limit) + 1.5
     }
   }
 }
 
 test "a wire that's open just while it's measured doesn't hide an overcharged cell" {
-  var trial = Trial(small_site)
-  trial.scan_and_pull_down([(0, :set_cell(0, 3700)), (0, :loosen_wire(0, 1, 1500))])
-  expect not trial.scan([(0, :break_wire(0, 1)), (3, :mend_wire(0, 1))])
-  expect trial.rig.battery.draining() == []
-  expect trial.monitor.diagnose()
+  var audit = Audit(small_site)
+  audit.scan_and_pull_down([(0, :set_cell(0, 3700)), (0, :loosen_wire(0, 1, 1500))])
+  expect not audit.judge_scan([(0, :break_wire(0, 1)), (3, :mend_wire(0, 1))])
+  expect audit.bus.battery.draining() == []
+  expect audit.monitor.diagnose()
     == List.filled(4, cellchain.Diagnosis.unmeasured(:unsteady)) + [:good, :good, :good, :good]
 }
 
 test "nor does one that comes back with a kilohm in it, which is too little to blame" {
-  var trial = Trial(small_site)
-  trial.scan_and_pull_down([(0, :set_cell(0, 3740)), (0, :loosen_wire(0, 1, 1000))])
-  expect not trial.scan([(0, :break_wire(0, 1)), (3, :loosen_wire(0, 1, 1000))])
+  var audit = Audit(small_site)
+  audit.scan_and_pull_down([(0, :set_cell(0, 3740)), (0, :loosen_wire(0, 1, 1000))])
+  expect not audit.judge_scan([(0, :break_wire(0, 1)), (3, :loosen_wire(0, 1, 1000))])
 }
 
 test "nor does such a wire get the lowest cell drained" {
-  var trial = Trial(small_site)
-  trial.scan_and_pull_down([(0, :set_cell(2, 3500)), (0, :loosen_wire(0, 1, 1000))])
-  _ = trial.scan([(0, :break_wire(0, 1)), (3, :loosen_wire(0, 1, 1000))])
-  expect not trial.rig.battery.draining().has(1)
+  var audit = Audit(small_site)
+  audit.scan_and_pull_down([(0, :set_cell(2, 3500)), (0, :loosen_wire(0, 1, 1000))])
+  _ = audit.judge_scan([(0, :break_wire(0, 1)), (3, :loosen_wire(0, 1, 1000))])
+  expect not audit.bus.battery.draining().has(1)
 }
 
 test "a resistor that sticks after the pause doesn't get its neighbor, the lowest cell, drained" {
-  var trial = Trial(small_site)
-  trial.rig.battery.cells[2].millivolts = 3500.0
+  var audit = Audit(small_site)
+  audit.bus.battery.cells[2].millivolts = 3500.0
   turn = each(2..=10)
-  expect not trial.scan([(turn, :stick_resistor(2))])
-  expect trial.rig.battery.draining() == [2]
+  expect not audit.judge_scan([(turn, :stick_resistor(2))])
+  expect audit.bus.battery.draining() == [2]
 
   // If it sticks between two conversions, their disagreement may be what's noticed first.
   if turn is 3..=7 {
-    trial.rig.battery.pass_time(protocol.drain_timeout)
-    expect not trial.scan([])
+    audit.bus.battery.pass_time(protocol.drain_timeout)
+    expect not audit.judge_scan([])
   }
 
-  expect trial.monitor.diagnose()[1..3] == [:unmeasured(:not_paused), :unmeasured(:stuck_resistor)]
+  expect audit.monitor.diagnose()[1..3] == [:unmeasured(:not_paused), :unmeasured(:stuck_resistor)]
 }
 
 test "a resistor that sticks doesn't get its cell blamed, even if a wire is broken elsewhere" {
-  var trial = Trial(small_site)
-  trial.rig.battery.pass_time(protocol.drain_timeout)
-  _ = trial.scan([(0, :break_wire(1, 2)), (2, :stick_resistor(1))])
-  expect trial.monitor.diagnose()[1] == :unmeasured(:stuck_resistor)
+  var audit = Audit(small_site)
+  audit.bus.battery.pass_time(protocol.drain_timeout)
+  _ = audit.judge_scan([(0, :break_wire(1, 2)), (2, :stick_resistor(1))])
+  expect audit.monitor.diagnose()[1] == :unmeasured(:stuck_resistor)
 }
 
 test "nor does it end a request, though it makes its cell read below the target" {
-  var trial = Trial(small_site)
-  trial.monitor.request_drain(cell: 2, target: 3500)
-  _ = trial.scan([(each(2..=10), :stick_resistor(2))])
-  expect trial.monitor.drain_request is not none
+  var audit = Audit(small_site)
+  audit.monitor.request_drain(cell: 2, target: 3500)
+  _ = audit.judge_scan([(each(2..=10), :stick_resistor(2))])
+  expect audit.monitor.drain_request is not none
 }
 
 test "a chip that falls silent after the measuring loses its readings, and the one on each side" {
-  var trial = Trial(small_site)
-  expect not trial.scan([(10, :miss(1, :read_status, 3))])
-  expect trial.monitor.diagnose()[2..] == [
+  var audit = Audit(small_site)
+  expect not audit.judge_scan([(10, :miss(1, :read_status, 3))])
+  expect audit.monitor.diagnose()[2..] == [
     :good,
     :unmeasured(:not_paused),
     :unmeasured(:no_answer),
@@ -325,22 +333,22 @@ test "a chip that falls silent after the measuring loses its readings, and the o
 }
 
 test "a chip that's in doubt loses its readings if it isn't measured again, and no other does" {
-  var trial = Trial(small_site)
-  _ = trial.scan([
+  var audit = Audit(small_site)
+  _ = audit.judge_scan([
     (0, :break_wire(0, 0)),
     (0, :loosen_wire(0, 4, 1000)),
     (12, :miss(0, :measure, 3)),
     (12, :miss(1, :measure, 3)),
   ])
 
-  expect trial.monitor.diagnose()[1..]
+  expect audit.monitor.diagnose()[1..]
     == List.filled(3, cellchain.Diagnosis.unmeasured(:no_answer)) + [:good, :good, :good, :good]
 }
 
 test "a chip that misses the second plain conversion loses its readings" {
-  var trial = Trial(small_site)
-  expect not trial.scan([(8, :miss(1, each(Command.measure, :read_cells), 3))])
-  expect trial.rig.battery.draining() == []
-  expect trial.monitor.diagnose()[3..]
+  var audit = Audit(small_site)
+  expect not audit.judge_scan([(8, :miss(1, each(Command.measure, :read_cells), 3))])
+  expect audit.bus.battery.draining() == []
+  expect audit.monitor.diagnose()[3..]
     == [:good, :unmeasured(:no_answer), :unmeasured(:no_answer), :unmeasured(:no_answer), :good]
 }

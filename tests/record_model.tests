@@ -4,7 +4,7 @@ import cellchain { Monitor, Wire }
 import random
 import cellchain/protocol { Bus, CellCount, Command }
 import cellchain/simulator { Battery }
-import ./trials { Flicker, Ripple, Trial }
+import ./trials { Flicker, Ripple, Trial, most_conversions }
 
 // A wire is known by its chip and its number.
 type Model {
@@ -105,7 +105,7 @@ fn mend_everything(edit battery: Battery) {
 }
 
 // The twin has its record emptied before each scan, and has to act just the same.
-fn scan_beside_twin(edit trial: Trial, edit twin: Trial, empty_record: [u8], flicker: Flicker) {
+fn scan_beside_twin(edit trial: Trial, edit twin: Trial, empty_record: [u8], flicker: Flicker?) {
   twin.rig = trial.rig
   twin.monitor.load_record(empty_record)
   expect trial.scan(flicker) == twin.scan(flicker)
@@ -151,7 +151,10 @@ test "the record agrees with the model, through faults, repairs and restarts" (s
     }
 
     draw_voltages(edit trial.rig.battery, edit rng)
-    flicker = Flicker { chip, wire, conversion: rng.below(12) }
+
+    // Each of the two plain conversions may be tried twice more.
+    conversion = rng.below(most_conversions + 4)
+    flicker: Flicker? = if rng.chance(0.85) { Flicker { chip, wire, conversion } } else { none }
     scan_beside_twin(edit trial, edit twin, empty_record, flicker)
     model.note_cells(trial)
     model.note_wires(trial.monitor)
@@ -180,7 +183,8 @@ test "cells of equal capacity are never called worn, however they're balanced" (
   for _ in 0..4 {
     for lift in [-300.0, 300.0] {
       for _ in 0..rng.below(30) {
-        _ = trial.scan(Flicker { chip, wire, conversion: rng.below(8) })
+        conversion = rng.below(most_conversions)
+        _ = trial.scan(if rng.chance(0.75) { Flicker { chip, wire, conversion } } else { none })
       }
 
       for edit cell in trial.rig.battery.cells { cell.millivolts += lift }

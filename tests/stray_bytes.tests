@@ -9,7 +9,8 @@ import ./sites { Layout, Site, small_site }
 // What the line reads in place of a chip's status.
 type Stray = dropped_low | copy_of_previous | noise
 
-type Rig {
+// A bus that alters the chain's replies on their way back.
+type StrayLine {
   battery: Battery,
   rng: random.Rng,
 
@@ -26,7 +27,7 @@ type Rig {
   was_block_sent: Bool = false,
 }
 
-Rig is Bus {
+StrayLine is Bus {
   fn transfer(edit self, request: [u8], edit reply: [u8]) {
     with Bus = edit @battery { Bus.transfer(request, edit reply) }
     is_status = request[0] == Command.read_status.code
@@ -55,7 +56,7 @@ Rig is Bus {
 
 // Every block gets a good CRC, and often a believable count. Unused channels are left at 0, since a
 // voltage on one is meant to count for good.
-fn Rig.forge(edit self, edit reply: [u8], is_status: Bool) {
+fn StrayLine.forge(edit self, edit reply: [u8], is_status: Bool) {
   size = if is_status { status_block_size } else { protocol.cell_block_size }
   for chip in 0..reply.size / size {
     edit block = reply[chip * size..chip * size + size]
@@ -73,20 +74,22 @@ fn Rig.forge(edit self, edit reply: [u8], is_status: Bool) {
   }
 }
 
-type Trial { rig: Rig, monitor: Monitor }
+// A monitor at the near end of such a line.
+type Listener { line: StrayLine, monitor: Monitor }
 
 // Stray bytes come after the last listed chip's status.
-fn Trial.new(take battery: Battery, listed: [CellCount], seed: Int = 1) -> Trial {
-  var rig = Rig { battery, place: listed.size, rng: random.new(seed) }
-  monitor = with Bus = edit rig { Site { ..small_site, layout: listed }.new_monitor() }
-  Trial { rig, monitor }
+fn Listener.new(take battery: Battery, listed: [CellCount], seed: Int = 1) -> Listener {
+  var line = StrayLine { battery, place: listed.size, rng: random.new(seed) }
+  monitor = with Bus = edit line { Site { ..small_site, layout: listed }.new_monitor() }
+  Listener { line, monitor }
 }
 
-fn Trial.scan(edit self) -> Charging {
-  @rig.replies = 0
-  @rig.was_block_sent = false
-  @rig.battery.pass_time(1s)
-  with Bus = edit @rig {
+// Scans after a second, and returns the answer about charging.
+fn Listener.next_charging(edit self) -> Charging {
+  @line.replies = 0
+  @line.was_block_sent = false
+  @line.battery.pass_time(1s)
+  with Bus = edit @line {
     @monitor.scan()
     @monitor.charging()
   }
@@ -94,55 +97,56 @@ fn Trial.scan(edit self) -> Charging {
 
 const every_reply = 1_000_000_000
 
-fn with_strays(stray: Stray, replies: Int) -> Trial {
-  var trial = Trial(Battery([4], 3300.0), [4])
-  trial.rig.stray = stray
-  trial.rig.strays_left = replies
-  trial
+fn with_strays(stray: Stray, replies: Int) -> Listener {
+  var listener = Listener(Battery([4], 3300.0), [4])
+  listener.line.stray = stray
+  listener.line.strays_left = replies
+  listener
 }
 
 test "a line that drops low after the last chip never stops the charger" {
-  var trial = with_strays(:dropped_low, replies: each(1, every_reply))
-  for _ in 0..100 { expect trial.scan() is :allowed_until(_) }
+  var listener = with_strays(:dropped_low, replies: each(1, every_reply))
+  for _ in 0..100 { expect listener.next_charging() is :allowed_until(_) }
 }
 
 test "nor does it stop the draining" {
-  var trial = with_strays(:dropped_low, replies: every_reply)
-  trial.rig.battery.cells[2].millivolts = 3500.0
-  expect trial.scan() is :allowed_until(_) and trial.rig.battery.draining() == [2]
+  var listener = with_strays(:dropped_low, replies: every_reply)
+  listener.line.battery.cells[2].millivolts = 3500.0
+  expect listener.next_charging() is :allowed_until(_) and listener.line.battery.draining() == [2]
 }
 
 test "nor is it taken for stuck resistors, where a listed chip's status should be" {
-  var trial = Trial(Battery([4, 12], 3300.0), [4, 12])
-  trial.rig.battery.cut_after = 1
-  trial.rig.battery.pass_time(protocol.drain_timeout)
-  trial.rig.stray = :dropped_low
-  trial.rig.place = 1
-  trial.rig.strays_left = every_reply
-  expect trial.scan() == :refused(:no_reading(3))
-  expect trial.monitor.diagnose()[4..].all(it => it == :unmeasured(:no_answer))
+  var listener = Listener(Battery([4, 12], 3300.0), [4, 12])
+  listener.line.battery.cut_after = 1
+  listener.line.battery.pass_time(protocol.drain_timeout)
+  listener.line.stray = :dropped_low
+  listener.line.place = 1
+  listener.line.strays_left = every_reply
+  expect listener.next_charging() == :refused(:no_reading(3))
+  expect listener.monitor.diagnose()[4..].all(it => it == :unmeasured(:no_answer))
 }
 
 test "one copy of the last chip's status stops the charger for just that scan" {
-  var trial = with_strays(:copy_of_previous, replies: 1)
-  expect trial.scan() == :refused(:unlisted_cells)
-  expect trial.scan() is :allowed_until(_)
+  var listener = with_strays(:copy_of_previous, replies: 1)
+  expect listener.next_charging() == :refused(:unlisted_cells)
+  expect listener.next_charging() is :allowed_until(_)
 }
 
 test "days of noise after the last chip seldom stop the charger, and never for good" {
   set_time_limit(300s)
-  var trial = with_strays(:noise, replies: every_reply), refusals = 0
-  for _ in 0..400_000 { refusals += Int(trial.scan() is :refused(_)) }
+  var listener = with_strays(:noise, replies: every_reply), refusals = 0
+  for _ in 0..400_000 { refusals += Int(listener.next_charging() is :refused(_)) }
   expect refusals <= 40
-  trial.rig.strays_left = 0
-  expect trial.scan() is :allowed_until(_)
+  listener.line.strays_left = 0
+  expect listener.next_charging() is :allowed_until(_)
 }
 
 test "an unlisted chip stops the charger at once, and still does once its cable is cut" {
-  var trial = Trial(Battery([4, 4], 3300.0), [4])
-  expect trial.scan() == :refused(:unlisted_cells) and trial.monitor.has_unlisted_cells
-  trial.rig.battery.cut_after = 1
-  for _ in 0..100 { expect trial.scan() == :refused(:unlisted_cells) }
+  var listener = Listener(Battery([4, 4], 3300.0), [4])
+  expect listener.next_charging() == :refused(:unlisted_cells)
+    and listener.monitor.has_unlisted_cells
+  listener.line.battery.cut_after = 1
+  for _ in 0..100 { expect listener.next_charging() == :refused(:unlisted_cells) }
 }
 
 // These have a scan ask for the status more often, or end early.
@@ -160,16 +164,17 @@ test "whatever one reply says, the next scan charges and drains as if it had nev
 ) {
   var rng = random.new(seed)
   site = Site { ..small_site, layout }
-  var trial = Trial(site.unbalanced_battery(seed), layout, seed)
-  _ = trial.scan()
-  draining = trial.rig.battery.draining()
+  var listener = Listener(site.unbalanced_battery(seed), layout, seed)
+  _ = listener.next_charging()
+  draining = listener.line.battery.draining()
   for _ in 0..20 {
-    if rng.chance(0.5) { trial.rig.battery.hinder_scan(layout, edit rng) }
-    trial.rig.forged = rng.below(7)
-    _ = trial.scan()
-    trial.rig.forged = none
-    site.inflict(:repair, edit trial.rig.battery)
-    expect trial.scan() is :allowed_until(_) and trial.rig.battery.draining() == draining
+    if rng.chance(0.5) { listener.line.battery.hinder_scan(layout, edit rng) }
+    listener.line.forged = rng.below(7)
+    _ = listener.next_charging()
+    listener.line.forged = none
+    site.inflict(:repair, edit listener.line.battery)
+    expect listener.next_charging() is :allowed_until(_)
+      and listener.line.battery.draining() == draining
   }
 }
 
@@ -186,15 +191,16 @@ test "an unlisted chip stops any scan that hears it, and every scan after one th
     misses = if rng.chance(0.5) { 0 } else { rng.below(4) }
     battery.chips[listed.size].commands_to_miss = List.filled(misses, :read_status)
     battery.cells[listed.sum()].is_resistor_stuck = rng.chance(0.3)
-    var trial = Trial(battery, listed)
-    charging = trial.scan()
-    if trial.rig.was_block_sent {
-      expect charging is :refused(_) and trial.monitor.cells.all(cell => not cell.is_draining)
+    var listener = Listener(battery, listed)
+    charging = listener.next_charging()
+    if listener.line.was_block_sent {
+      expect charging is :refused(_) and listener.monitor.cells.all(cell => not cell.is_draining)
     }
 
     if misses > 0 { continue }
-    site.inflict(:repair, edit trial.rig.battery)
-    trial.rig.battery.cut_after = listed.size
-    expect trial.scan() == :refused(:unlisted_cells) and trial.rig.battery.draining() == []
+    site.inflict(:repair, edit listener.line.battery)
+    listener.line.battery.cut_after = listed.size
+    expect listener.next_charging() == :refused(:unlisted_cells)
+      and listener.line.battery.draining() == []
   }
 }

@@ -10,8 +10,12 @@ import ./batteries { one_chip, set_voltages }
 // A sine wave on every cell, which reaches this many millivolts either way.
 pub data Ripple { millivolts: F64 = 0.0, hertz: F64 = 100.0 }
 
-// A wire is open for just one of a scan's conversions, which are counted from 0.
+// A wire is open for just one of a scan's conversions, which are counted from 0, retries included.
+// For a scan with no flicker, pass none.
 pub data Flicker { chip: Size = 0, wire: Size, conversion: Size }
+
+// A scan with no retries makes four conversions, or up to this many if it repeats the wire test.
+pub const most_conversions = 6
 
 // The battery holds each cell's mean voltage. The ripple is added while the chips hear a request.
 pub data Rig {
