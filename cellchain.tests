@@ -340,12 +340,12 @@ fn accepts(lowest: Millivolts, margin: Millivolts, tolerance: Millivolts) -> Boo
   true
 }
 
-test "so is a lower limit at which a cell is dead" {
+test "a lower limit at which a cell is dead is refused" {
   sim.allow_panics(1)
   expect not accepts(lowest: each(250, 499), margin: 15, tolerance: 150)
 }
 
-test "and a tolerance that isn't above the margin" {
+test "a tolerance that isn't above the margin is refused" {
   sim.allow_panics(1)
   expect not accepts(lowest: 2500, margin: 60, tolerance: each(50, 60))
 }

@@ -153,7 +153,7 @@ test "the choice agrees with a plain version" (drawn: List<(i8, Levels)>, milliw
   expect chosen(boards, heat) == plain_choice(boards, heat, lifepo4)
 }
 
-test "it agrees with other chemistries, resistors and temperatures too" (seed: Int) {
+test "the choice agrees with a plain version for any chemistry, resistor and heat" (seed: Int) {
   var rng = random.new(seed)
   lowest = 1500 + rng.below(1400)
   highest = lowest + 1000 + rng.below(500)
@@ -174,7 +174,7 @@ test "it agrees with other chemistries, resistors and temperatures too" (seed: I
   expect chosen(boards, heat, limits) == plain_choice(boards, heat, limits)
 }
 
-test "and whichever cell is requested" (seed: Int) {
+test "the choice agrees with a plain version whichever cell is requested" (seed: Int) {
   var rng = random.new(seed)
   heat = Heat { resistor_ohms: 33, board_milliwatts: u16(rng.below(2000)) }
   boards = List.filled_by(1 + rng.below(3), _ => {

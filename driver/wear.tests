@@ -39,7 +39,7 @@ fn gap_found_by(one: [Millivolts], other: [Millivolts]) -> Gap? {
   first_gap_after([charged, in_either_order(one, other)])
 }
 
-test "and a gap, which is the smaller of the two" {
+test "both conversions have to bear out a gap, which is the smaller of the two" {
   expect gap_found_by([3100, 3300, 3300], [3080, 3240, 3240]) == 160
   expect gap_found_by([3100, 3300, 3300], [3100, 3250, 3250]) is none
   expect gap_found_by([3100, 3400, 3400], [3100, 3401, 3401]) is none

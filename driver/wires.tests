@@ -138,7 +138,7 @@ test "bad wires are noticed even if every input swings just as far" {
   expect faults(battery) == [:obscured, :obscured, :obscured]
 }
 
-test "they're still noticed once the test currents have left the inputs adrift" {
+test "bad wires are still noticed once the test currents have left the inputs adrift" {
   var battery = Battery([5], 2587.0)
   battery.chips[0].wires = [
     :loose(287_734.0),

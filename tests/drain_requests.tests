@@ -30,7 +30,7 @@ test "a request can be read, replaced and canceled, and no bytes move" {
   expect trial.rig.battery.bytes_moved == 0
 }
 
-test "a cell is refused before its target is, and a refusal changes nothing" {
+test "a request's cell is refused before its target is, and a refusal changes nothing" {
   var trial = with_request()
   target = each(Int.min_value(), -1, 2499, 3651, 5001, Int.max_value())
   expect trial.monitor.request_drain(each(-1, 4), target) fails NotInLayout {}
@@ -60,7 +60,7 @@ test "a request ends even if another cell has no reading" {
   expect trial.monitor.drain_request is none
 }
 
-test "it doesn't while its own cell has none" {
+test "a request doesn't end while its own cell has no reading" {
   var trial = Trial(one_chip([3250, 3250, 3290, 3250]))
   _ = trial.scan()
   trial.monitor.request_drain(cell: 2, target: 3300)
@@ -92,7 +92,7 @@ test "a requested cell is drained below the voltage where draining starts" {
   expect trial.monitor.drain_request == standing
 }
 
-test "it comes down to its target, and no further" {
+test "a requested cell comes down to its target, and no further" {
   var trial = with_request()
   trial.rig.battery.cells[2].amp_hours = 1.0
   while trial.rig.battery.time < 1h { _ = trial.scan() }
@@ -160,7 +160,7 @@ test "ordinary balancing can still drain a cell that's below its target" {
   expect trial.monitor.drain_request is none
 }
 
-test "but such a cell doesn't go ahead of a fuller neighbor" {
+test "a cell that has met its target doesn't go ahead of a fuller neighbor" {
   var trial = Trial(one_chip([3250, 3550, 3450, 3250]))
   trial.monitor.request_drain(cell: 2, target: each(3450, 3500))
   expect trial.next_drains() == [1]

@@ -138,7 +138,7 @@ fn run_faults_with_requests(site: Site, steps: [(Event, Level)], seed: Int) {
   }
 }
 
-test "nor does a request to drain, whatever faults it meets" (
+test "a request to drain does no harm, whatever faults it meets" (
   site: Site,
   steps: List<(Event, Level)>,
   seed: Int,

@@ -22,7 +22,7 @@ test "an inverter's ripple doesn't stop the charger, or get a wire blamed" {
   expect_always_good([8, 8], Ripple { millivolts: 30.0 })
 }
 
-test "nor does the worst ripple, on a short chain or a long one" {
+test "the worst ripple doesn't stop the charger or get a wire blamed, on a short or long chain" {
   set_time_limit(120s)
   ripple = Ripple { millivolts: 50.0, hertz: each(99.0, 100.0, 101.0) }
   expect_always_good([4], ripple)
@@ -89,7 +89,7 @@ test "an ordinary inverter changes no verdict, whatever the chain and its wires"
   expect_no_difference(ripple, edit rng)
 }
 
-test "nor does a ripple of 12 mV at any frequency" (seed: Int) {
+test "a ripple of 12 mV changes no verdict, at any frequency" (seed: Int) {
   var rng = random.new(seed)
   expect_no_difference(Ripple { millivolts: 12.0, hertz: 1000.0 * rng.float() }, edit rng)
 }
@@ -126,7 +126,7 @@ test "a wire that's open for one conversion doesn't get the lowest cell drained"
   expect trial.rig.battery.draining() == []
 }
 
-test "nor an overcharged cell charged" {
+test "a wire that's open for one conversion doesn't get an overcharged cell charged" {
   var battery = one_chip([3600, 3600, 3600, 3680])
   battery.chips[0].wires[4] = :loose(400.0)
   var trial = after_any_scan(battery, wire: 4)
@@ -184,7 +184,7 @@ test "no one conversion with an open wire gets a cell harmed, in any battery" (s
   }
 }
 
-test "nor the lowest cell drained at a program's request" (seed: Int) {
+test "no one conversion with an open wire gets the lowest cell drained on request" (seed: Int) {
   var rng = random.new(seed)
   for _ in 0..10 {
     var trial = Trial(draw_close_battery(edit rng))
@@ -224,13 +224,13 @@ test "beside a broken wire, a flickering one doesn't get a weak cell called good
   expect_flicker_moves_nothing(battery, wire: 1, steady: :weak)
 }
 
-test "nor a good cell overcharged, beside a broken or a loose one" {
+test "beside a bad wire, a flickering one doesn't get a good cell called overcharged" {
   var battery = one_chip([3600, 3600, 3600, 3600])
   battery.chips[0].wires[1] = each(simulator.Wire.broken, :loose(3000.0))
   expect_flicker_moves_nothing(battery, wire: 2, steady: :good)
 }
 
-test "nor a weak cell good, beside a dead cell" {
+test "beside a dead cell, a flickering wire doesn't get a weak cell called good" {
   expect_flicker_moves_nothing(one_chip([3300, 100, 3100, 3300]), wire: 2, steady: :weak)
 }
 
@@ -312,7 +312,7 @@ test "two dead cells with a wire that has just broken between them are still jud
   expect trial.monitor.diagnose() == [:good, :dead, :dead, :good]
 }
 
-test "a flicker can't pass for that beside a cell that's off the scale" {
+test "beside a cell that's off the scale, a flicker can't pass for a wire that stays broken" {
   var battery = one_chip([5200, 0, 3300])
   battery.chips[0].wires[2] = :loose(1000.0)
   expect_flicker_moves_nothing(battery, wire: 1, steady: :dead)

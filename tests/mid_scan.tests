@@ -186,7 +186,7 @@ test "nothing that changes during a scan does harm, and the driver recovers" (
 
 // Generated faults tend to pile up, and then little is decided. These soon go away, and keep
 // striking the same few wires.
-test "nor do faults that come and go" (site: Site, seed: Int) {
+test "faults that come and go during scans do no harm" (site: Site, seed: Int) {
   var audit = Audit(site, seed), rng = random.new(seed)
   for _ in 0..15 {
     (chip, wire) = (rng.below(48), rng.below(47))
@@ -276,13 +276,13 @@ test "a wire that's open just while it's measured doesn't hide an overcharged ce
     == List.filled(4, cellchain.Diagnosis.unmeasured(:unsteady)) + [:good, :good, :good, :good]
 }
 
-test "nor does one that comes back with a kilohm in it, which is too little to blame" {
+test "an open wire that comes back with a blameless kilohm doesn't hide an overcharged cell" {
   var audit = Audit(small_site)
   audit.scan_and_pull_down([(0, :set_cell(0, 3740)), (0, :loosen_wire(0, 1, 1000))])
   expect not audit.judge_scan([(0, :break_wire(0, 1)), (3, :loosen_wire(0, 1, 1000))])
 }
 
-test "nor does such a wire get the lowest cell drained" {
+test "an open wire that comes back with a kilohm doesn't get the lowest cell drained" {
   var audit = Audit(small_site)
   audit.scan_and_pull_down([(0, :set_cell(2, 3500)), (0, :loosen_wire(0, 1, 1000))])
   _ = audit.judge_scan([(0, :break_wire(0, 1)), (3, :loosen_wire(0, 1, 1000))])
@@ -312,7 +312,7 @@ test "a resistor that sticks doesn't get its cell blamed, even if a wire is brok
   expect audit.monitor.diagnose()[1] == :unmeasured(:stuck_resistor)
 }
 
-test "nor does it end a request, though it makes its cell read below the target" {
+test "a resistor that sticks doesn't end a request by making its cell read below the target" {
   var audit = Audit(small_site)
   audit.monitor.request_drain(cell: 2, target: 3500)
   _ = audit.judge_scan([(each(2..=10), :stick_resistor(2))])

@@ -194,7 +194,7 @@ test "cells of equal capacity are never called worn, however they're balanced" (
   expect trial.worn() == []
 }
 
-test "nor are they whatever a program asks to have drained" (seed: Int) {
+test "cells of equal capacity are never called worn, whatever is drained on request" (seed: Int) {
   var rng = random.new(seed)
   var battery = Battery(draw_layout(edit rng), 0.0)
   for edit cell in battery.cells {
@@ -228,7 +228,7 @@ fn Trial.scan_with_fault(edit self, edit rng: random.Rng) {
 }
 
 // A wire or the cable may be off while the agent works.
-test "nor when some are swapped for fuller ones, however late that's reported" (seed: Int) {
+test "no cell is called worn when some are swapped for fuller ones, unreported" (seed: Int) {
   var rng = random.new(seed)
   var trial = Trial(Battery(draw_layout(edit rng), 3500.0))
   _ = trial.scan()

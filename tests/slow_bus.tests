@@ -27,7 +27,7 @@ test "on the slowest bus, a sound battery is charged, and just its bad wires are
 }
 
 // Wires of a kilohm put the faulty chip in doubt, so it's measured again up to 250 ms later.
-test "at any speed up to that, the ripple changes no verdict, even beside a fault" (seed: Int) {
+test "at up to 100 us a byte, the ripple changes no verdict, even beside a fault" (seed: Int) {
   var rng = random.new(seed)
   micros = 100 - rng.below(1 + rng.below(93))
   var trial =

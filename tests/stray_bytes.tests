@@ -109,13 +109,13 @@ test "a line that drops low after the last chip never stops the charger" {
   for _ in 0..100 { expect listener.next_charging() is :allowed_until(_) }
 }
 
-test "nor does it stop the draining" {
+test "a line that drops low after the last chip doesn't stop the draining" {
   var listener = with_strays(:dropped_low, replies: every_reply)
   listener.line.battery.cells[2].millivolts = 3500.0
   expect listener.next_charging() is :allowed_until(_) and listener.line.battery.draining() == [2]
 }
 
-test "nor is it taken for stuck resistors, where a listed chip's status should be" {
+test "a line that drops low in a listed chip's place isn't taken for stuck resistors" {
   var listener = Listener(Battery([4, 12], 3300.0), [4, 12])
   listener.line.battery.cut_after = 1
   listener.line.battery.pass_time(protocol.drain_timeout)

@@ -30,7 +30,7 @@ test "a cell with 60% of its capacity is found worn, and stays so when it's char
   expect trial.monitor.diagnose() == [:good, :good, :worn, :good]
 }
 
-test "a cell that only started lower isn't" {
+test "a cell that only started lower isn't found worn" {
   var battery = Battery([4], 3500.0)
   battery.cells[2].millivolts = 3300.0
   var trial = Trial(battery, Ripple { millivolts: each(0.0, 50.0) })
@@ -102,7 +102,7 @@ test "a cell that was drained while it was below the others isn't worn" {
   expect trial.worn() == [(3, 200)] and trial.monitor.diagnose()[3..] == [:worn, :weak]
 }
 
-test "nor is one whose resistor was stuck" {
+test "a cell whose resistor was stuck isn't found worn" {
   var trial = after_scans([[3500, 3500, 3500, 3500]])
   trial.rig.battery.cells[1].is_resistor_stuck = true
   _ = trial.scan()
@@ -112,7 +112,7 @@ test "nor is one whose resistor was stuck" {
   expect trial.worn() == [] and trial.monitor.diagnose()[1] == :weak
 }
 
-test "nor is one that a request took down" {
+test "a cell that a request took down isn't found worn" {
   var trial = after_scans([[3500, 3500, 3500, 3300, 3500]])
   trial.monitor.request_drain(cell: 1, target: 3130)
   trial.rig.battery.cells[1].amp_hours = 0.01
@@ -175,7 +175,7 @@ test "swapping two worn cells doesn't get the other two called worn" {
   expect trial.monitor.diagnose() == [:weak, :good, :good, :weak]
 }
 
-test "nor does it if they had no readings in the scan before" {
+test "swapping two cells that had no readings in the scan before gets no other called worn" {
   var trial = after_scans([[3500, 3500, 3500, 3500], [3200, 3200, 3200, 3200]])
   trial.rig.battery.chips[0].wires[2] = :broken
   _ = trial.scan()
