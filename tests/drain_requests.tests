@@ -208,6 +208,27 @@ test "a request waits for its board to cool" {
   expect trial.next_drains() == [2]
 }
 
+test "a request keeps an overcharged neighbor from draining, until it's canceled" {
+  var trial = Trial(one_chip([3450, 3700, 3580, 3450]))
+  trial.monitor.request_drain(cell: 2, target: 3500)
+  expect trial.next_drains() == [2] and trial.refusal() == "cell 1 is over its upper limit"
+  expect trial.monitor.drain_request is not none
+  trial.monitor.cancel_drain_request()
+  expect trial.next_drains() == [1]
+}
+
+fn drained_within(board_milliwatts: u16) -> List<Int> {
+  var trial = Trial(one_chip(with_new_cell), board_milliwatts: board_milliwatts)
+  trial.monitor.request_drain(cell: 2, target: 3300)
+  drained = trial.next_drains()
+  expect trial.monitor.drain_request == standing
+  drained
+}
+
+test "a request waits if its board's allowance is too small for one resistor" {
+  expect drained_within(403) == [] and drained_within(404) == [2]
+}
+
 test "a ripple can end a request early" {
   var trial = with_request()
   trial.rig.ripple = Ripple { millivolts: 50.0 }

@@ -36,6 +36,14 @@ test "loading replaces a monitor's own entries and marks, and leaves its reading
   expect trial.monitor.diagnose() == [:good, :weak, :good, :good]
 }
 
+test "a record that was saved under other limits loads" {
+  before = after_scans([[3500, 3500, 3500, 3500], [3300, 3300, 3100, 3300]])
+  var trial = Trial(Battery([4], 3800.0), limits: cellchain.nmc)
+  trial.monitor.load_record(before.monitor.save_record())
+  expect trial.scan()
+  expect trial.monitor.diagnose() == [:good, :good, :worn, :good] and trial.worn() == [(2, 200)]
+}
+
 fn damaged_copies(bytes: List<u8>) -> List<List<u8>> {
   var copies = List.filled_by(bytes.size, size => copy bytes[..size])
   for bit in 0..8 * bytes.size {

@@ -4,6 +4,7 @@ import cellchain { Charging, Monitor }
 import random
 import cellchain/protocol { Bus, CellCount, Command, status_block_size }
 import cellchain/simulator { Battery }
+import ./batteries { one_chip }
 import ./sites { Layout, Site, small_site }
 
 // What the line reads in place of a chip's status.
@@ -130,6 +131,34 @@ test "one copy of the last chip's status stops the charger for just that scan" {
   var listener = with_strays(:copy_of_previous, replies: 1)
   expect listener.next_charging() == :refused(:unlisted_cells)
   expect listener.next_charging() is :allowed_until(_)
+}
+
+fn Listener.expect_held_up(edit self) {
+  expect @next_charging() is :refused(reason)
+    and "{reason}" == "the chain has more cells than were listed"
+  expect @line.battery.draining() == []
+}
+
+test "one stray status in each of three scans doesn't add up to an unlisted chip" {
+  var listener = Listener(one_chip([3450, 3450, 3550, 3450]), [4])
+  listener.line.stray = :copy_of_previous
+  for _ in 0..3 {
+    listener.line.strays_left = 1
+    listener.expect_held_up()
+  }
+
+  expect listener.next_charging() is :allowed_until(_) and listener.line.battery.draining() == [2]
+}
+
+test "a stray status in every reply of one scan stops the charger until there's a new monitor" {
+  var listener = Listener(one_chip([3450, 3450, 3550, 3450]), [4])
+  listener.line.stray = :copy_of_previous
+  listener.line.strays_left = every_reply
+  listener.expect_held_up()
+  listener.line.strays_left = 0
+  for _ in 0..100 { listener.expect_held_up() }
+  var restarted = Listener(listener.line.battery, [4])
+  expect restarted.next_charging() is :allowed_until(_)
 }
 
 test "days of noise after the last chip seldom stop the charger, and never for good" {

@@ -63,14 +63,16 @@ fn Rig.delay(edit self, bytes: Size) { @battery.pass_time(@extra_per_byte * byte
 
 pub data Trial { rig: Rig, monitor: Monitor }
 
+// The monitor is told the battery's true layout, unless another is `listed`.
 pub fn Trial.new(
   take battery: Battery,
   ripple: Ripple = Ripple {},
   seed: Int = 0,
   limits: Limits = cellchain.lifepo4,
   board_milliwatts: u16 = 1300,
+  listed: List<CellCount>? = none,
 ) -> Trial {
-  layout = battery.chips.map(chip => CellCount(chip.wires.size - 1))
+  layout = listed else battery.chips.map(chip => CellCount(chip.wires.size - 1))
   heat = Heat { resistor_ohms: 33, board_milliwatts }
   var rig = Rig { battery, ripple, rng: random.new(seed) }
   monitor = with Bus = edit rig { Monitor(layout, limits, heat) }
@@ -83,10 +85,14 @@ pub fn Trial.scan(edit self, flicker: Flicker? = none) -> Bool {
   @rig.conversions = 0
   @rig.transfers.clear()
   @rig.battery.pass_time(1s + 1us * @rig.rng.below(20_000))
-  with Bus = edit @rig {
-    @monitor.scan()
-    @monitor.charging() is :allowed_until(_)
-  }
+  with Bus = edit @rig { @monitor.scan() }
+  @refusal() is none
+}
+
+// Why charging is refused just now, in the words that an agent reads.
+pub fn Trial.refusal(edit self) -> Text? {
+  charging = with Bus = edit @rig { @monitor.charging() }
+  if charging is :refused(reason) { "{reason}" } else { none }
 }
 
 pub fn Trial.scan_at(edit self, voltages: [Int], flicker: Flicker? = none) {

@@ -1,6 +1,7 @@
 // Charges batteries and runs them down, to see which cells the service record calls worn.
 
-import cellchain { Diagnosis, NotInLayout, ServiceRecord }
+import cellchain { Diagnosis, Limits, NotInLayout, ServiceRecord }
+import cellchain/protocol
 import cellchain/simulator { Battery }
 import ./trials { Flicker, Ripple, Trial, after_scans, with_worn_cell }
 
@@ -199,4 +200,37 @@ test "the scan that finds a rise can mark cells afresh" {
   var trial = after_scans([[3200, 3200, 3200, 3200], [3500, 3500, 3500, 3500]])
   trial.scan_at([3300, 3300, 3100, 3300])
   expect trial.monitor.diagnose()[2] == :worn and trial.worn() == [(2, 200)]
+}
+
+fn after_rise_to(voltages: [Int], tolerance: protocol.Millivolts) -> Trial {
+  var trial = Trial(Battery([4], 3500.0), limits: Limits { ..cellchain.lifepo4, tolerance })
+  _ = trial.scan()
+  trial.scan_at([3200, 3200, 3200, 3200])
+  trial.scan_at(voltages)
+  trial
+}
+
+test "the rise that takes every mark doesn't follow the tolerance" {
+  narrow = after_rise_to([3340, 3340, 3230, 3340], tolerance: 100)
+  expect narrow.monitor.diagnose()[2] == :worn and narrow.worn() == [(2, 110)]
+  wide = after_rise_to([3351, 3351, 3140, 3351], tolerance: 200)
+  expect wide.monitor.diagnose()[2] == :weak and wide.monitor.service_record() == ServiceRecord {}
+}
+
+test "a cell keeps its mark while its chip is silent" {
+  var trial = Trial(Battery([4, 4], 3500.0))
+  _ = trial.scan()
+  trial.rig.battery.cut_after = 1
+  for _ in 0..5 { _ = trial.scan() }
+  trial.rig.battery.cut_after = none
+  trial.scan_at([3300, 3300, 3300, 3300, 3300, 3300, 3100, 3300])
+  expect trial.worn() == [(6, 200)] and trial.bad_wires() == []
+}
+
+test "a cell is found worn even while unlisted cells stop the charger" {
+  var trial = Trial(Battery([4, 4], 3500.0), listed: [4])
+  _ = trial.scan()
+  trial.scan_at([3300, 3300, 3100, 3300])
+  expect trial.monitor.diagnose()[2] == :worn and trial.worn() == [(2, 200)]
+  expect trial.refusal() == "the chain has more cells than were listed"
 }
