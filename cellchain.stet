@@ -617,7 +617,7 @@ fn reconcile(first: Millivolts, second: Millivolts, limits: Limits) -> Reading {
   is_first_within = limits.lowest <= first <= limits.highest
   is_second_within = limits.lowest <= second <= limits.highest
   if is_first_within == is_second_within { return :valid(first) }
-  if (first - second).abs() > wires.ripple { return :invalid(:unsteady) }
+  if (first - second).abs() > wires.most_drift { return :invalid(:unsteady) }
   :valid(if is_first_within { second } else { first })
 }
 

@@ -7,8 +7,9 @@ import ../protocol { CellCount, Millivolts }
 // No lithium cell that still works reads as little as this.
 pub const dead_below = 500
 
-// These go from best to worst. A wire is unknown if other bad wires on its chip kept it from being
-// tested.
+// These go from best to worst. A wire is unknown if it showed no fault, but its pass can't be
+// trusted. That's so if a cell on its chip read differently with no test current than with one, or
+// if its own cell looks dead on a chip with a bad wire.
 pub type Wire = sound | unknown | loose | broken
 
 pub fn Wire.is_bad(self) -> Bool { self is :loose | :broken }
@@ -16,12 +17,16 @@ pub fn Wire.is_bad(self) -> Bool { self is :loose | :broken }
 // Why a cell has no reading that can be believed.
 pub type Fault =
   | not_scanned
-  | no_answer  // Its chip sent nothing that could be used.
-  | not_paused  // A resistor that could disturb its reading may have been on.
-  | stuck_resistor  // Its own resistor won't turn off.
+  | no_answer             // Its chip sent nothing that could be used.
+  | not_paused            // A resistor that could disturb its reading may have been on.
+  | stuck_resistor        // Its own resistor won't turn off.
   | bad_wire(Wire, Wire)  // These are the wires to its negative and positive terminals.
-  | obscured  // Bad wires on its chip may be hiding a fault in its own.
-  | unsteady  // Its wires failed one of two tests. A load switched, or a wire makes and breaks.
+  | obscured              // Bad wires on its chip may be hiding a fault in its own.
+
+  // A load switched, or a wire makes and breaks, so the scan's conversions disagree. Either its
+  // wires failed just one of two tests, or its chip's first plain conversion didn't fit the test's,
+  // or the two plain conversions were too far apart.
+  | unsteady
 
 pub type Reading = valid(Millivolts) | invalid(Fault)
 

@@ -14,11 +14,14 @@ import ./switches
 
 // How much a cell's own voltage may differ between two conversions. An inverter's ripple may be
 // larger, since Link times them to meet it at the same phase.
-pub const ripple = 25
+pub const most_drift = 25
 
 // With a test current of 100 uA, a wire swings by 200 mV for each kilohm.
 const loose_swing = 200
 const broken_swing = 1500
+
+// No load moves a cell this far between two conversions.
+const beyond_any_load = 1500
 
 // Wires that are too good to blame can lower a cell's reading by this much under both currents.
 const most_squeeze = 300
@@ -34,8 +37,10 @@ type Voltages = [Millivolts; channels_per_chip]
 pub type WireTester {
   pub readonly pulled_up: List<Sample?>,
   pulled_down: List<Sample?>,
-  first: List<Wires?>,
-  second: List<Wires?>,
+
+  // How each of the two tests graded the wires. If there was only one, these are the same.
+  first_test: List<Wires?>,
+  second_test: List<Wires?>,
 
   // Whether a wire may have been open for the plain conversion without the test showing it.
   pub readonly doubts: List<Bool>,
@@ -43,16 +48,16 @@ pub type WireTester {
 }
   where pulled_up.size == chip_count,
     pulled_down.size == chip_count,
-    first.size == chip_count,
-    second.size == chip_count,
+    first_test.size == chip_count,
+    second_test.size == chip_count,
     doubts.size == chip_count
 
 pub fn WireTester.new(chip_count: Size) -> WireTester {
   WireTester {
     pulled_up: List.filled(chip_count, none),
     pulled_down: List.filled(chip_count, none),
-    first: List.filled(chip_count, none),
-    second: List.filled(chip_count, none),
+    first_test: List.filled(chip_count, none),
+    second_test: List.filled(chip_count, none),
     doubts: List.filled(chip_count, false),
     chip_count,
   }
@@ -74,7 +79,7 @@ pub fn WireTester.run(edit self, edit link: Link, measured: [Sample?]) {
   for at in 0..@chip_count {
     invariant every chip in 0..at {
       passes_only_steady(
-        @first[chip],
+        @first_test[chip],
         measured[chip],
         @pulled_up[chip],
         @pulled_down[chip],
@@ -82,17 +87,17 @@ pub fn WireTester.run(edit self, edit link: Link, measured: [Sample?]) {
       )
     }
 
-    @first[at] = @grade_and_compare(at, measured[at], link.cells_per_chip[at])
+    @first_test[at] = @grade_and_compare(at, measured[at], link.cells_per_chip[at])
     @doubts[at] = @has_blind_spot(at, measured[at], link.cells_per_chip[at])
   }
 
-  if @first.any(found => found is some(wires) and wires.any(wire => wire is not :sound)) {
+  if @first_test.any(found => found is some(wires) and wires.any(wire => wire is not :sound)) {
     @pull_both_ways(edit link)
     for at in 0..@chip_count {
-      @second[at] = @grade_chip(at, measured[at], link.cells_per_chip[at])
+      @second_test[at] = @grade_chip(at, measured[at], link.cells_per_chip[at])
     }
   } else {
-    @second[..].copy_from(@first)
+    @second_test[..].copy_from(@first_test)
   }
 }
 
@@ -102,13 +107,13 @@ pub fn WireTester.fault(self, chip: Size, channel: Channel) -> Fault? {
   require chip < @chip_count
   claim (result is none) == (@has_passed(chip, channel) and @has_passed(chip, channel + 1))
 
-  first = @first[chip] else return :no_answer
-  second = @second[chip] else return :no_answer
-  negative = milder(first[channel], second[channel])
-  positive = milder(first[channel + 1], second[channel + 1])
+  earlier = @first_test[chip] else return :no_answer
+  later = @second_test[chip] else return :no_answer
+  negative = milder(earlier[channel], later[channel])
+  positive = milder(earlier[channel + 1], later[channel + 1])
   if negative.is_bad() or positive.is_bad() { return :bad_wire(negative, positive) }
   if negative is :unknown or positive is :unknown { return :obscured }
-  is_steady = first[channel] == second[channel] and first[channel + 1] == second[channel + 1]
+  is_steady = earlier[channel] == later[channel] and earlier[channel + 1] == later[channel + 1]
   if is_steady { none } else { :unsteady }
 }
 
@@ -134,11 +139,11 @@ pub fn WireTester.settle_doubts(
 
 // Whether the latest run found a wire sound each time that it tested it.
 pub spec fn WireTester.has_passed(self, chip: Int, wire: Int) -> Bool {
-  @first.get(chip) is some(some(first))
-    and @second.get(chip) is some(some(second))
+  @first_test.get(chip) is some(some(earlier))
+    and @second_test.get(chip) is some(some(later))
     and 0 <= wire < wires_per_chip
-    and first[wire] is :sound
-    and second[wire] is :sound
+    and earlier[wire] is :sound
+    and later[wire] is :sound
 }
 
 // Both test currents were applied during this call, and what they showed bears out each pass.
@@ -146,7 +151,7 @@ pub spec fn WireTester.has_tested(self, measured: [Sample?], cells_per_chip: [Ce
   any Link.convert(_, one, up) returned _ {
     one is :pull_up
       and any Link.convert(_, other, down) returned _ {
-        other is :pull_down and are_borne_out(@first, measured, up, down, cells_per_chip)
+        other is :pull_down and are_borne_out(@first_test, measured, up, down, cells_per_chip)
       }
   }
 }
@@ -213,7 +218,7 @@ fn WireTester.grade_and_compare(
 // at 0.
 fn agrees(plain: Millivolts, up: Millivolts, down: Millivolts) -> Bool {
   least = if min(up, down) == 0 { 0 } else { (up + down) / 2 }
-  least - ripple <= plain <= max(up, down) + most_squeeze
+  least - most_drift <= plain <= max(up, down) + most_squeeze
 }
 
 // An open input makes one of its cells read high and the other low, and `agrees` only notices the
@@ -221,7 +226,7 @@ fn agrees(plain: Millivolts, up: Millivolts, down: Millivolts) -> Bool {
 fn WireTester.has_blind_spot(self, chip: Size, measured: Sample?, cell_count: CellCount) -> Bool {
   require chip < @chip_count
 
-  wires = @first[chip] else return false
+  wires = @first_test[chip] else return false
   (some(plain), some(pulled_up), some(pulled_down)) =
     (measured, @pulled_up[chip], @pulled_down[chip]) else return false
   has_bad_wire = wires.any(wire => wire is not :sound)
@@ -229,7 +234,7 @@ fn WireTester.has_blind_spot(self, chip: Size, measured: Sample?, cell_count: Ce
     if wires[cell] is not :sound or wires[cell + 1] is not :sound { continue }
     (up, down) = (pulled_up.millivolts[cell], pulled_down.millivolts[cell])
     if min(up, down) == 0 or max(up, down) == full_scale { return true }
-    if has_bad_wire and plain.millivolts[cell] > (up + down) / 2 + ripple { return true }
+    if has_bad_wire and plain.millivolts[cell] > (up + down) / 2 + most_drift { return true }
   }
 
   false
@@ -280,11 +285,11 @@ fn WireTester.has_moved(
     // A broken wire can pass among dead cells, and then stays where the test left it, which spoils
     // just their second readings. A flicker at the other wire looks the same, but it also moves the
     // cell before, unless that's off the scale.
-    has_fallen = down[cell] == 0 and second[cell] <= ripple < first[cell]
+    has_fallen = down[cell] == 0 and second[cell] <= most_drift < first[cell]
     if has_fallen and (cell == 0 or second[cell - 1] < full_scale) { has_input_fallen = true }
     if has_input_fallen and first[cell] < cells.dead_below { continue }
     move = second[cell] - first[cell]
-    if move < min(shared, 0) - ripple or move > max(shared, 0) + ripple { return true }
+    if move < min(shared, 0) - most_drift or move > max(shared, 0) + most_drift { return true }
   }
 
   false
@@ -294,7 +299,7 @@ fn grade(plain: Voltages, up: Voltages, down: Voltages, cell_count: CellCount) -
   claim are_unused_sound(result, cell_count)
   claim every cell in 0..cell_count {
     if result[cell] is :sound and result[cell + 1] is :sound {
-      (up[cell] - down[cell]).abs() < loose_swing + ripple
+      (up[cell] - down[cell]).abs() < loose_swing + most_drift
     }
   }
 
@@ -311,7 +316,7 @@ fn grade(plain: Voltages, up: Voltages, down: Voltages, cell_count: CellCount) -
   // even one wire were sound, the two conversions would between them show the whole of the chip's
   // supply.
   shown = up[..cell_count].sum() + down[..cell_count].sum()
-  is_unplugged = shown < protocol.least_supply - channels_per_chip * ripple
+  is_unplugged = shown < protocol.least_supply - channels_per_chip * most_drift
   swings = least_swings(up, down, cell_count)
   var wires = [Wire.sound; wires_per_chip]
   for at in 0..=cell_count {
@@ -322,13 +327,13 @@ fn grade(plain: Voltages, up: Voltages, down: Voltages, cell_count: CellCount) -
     }
   }
 
-  withhold_doubtful(edit wires, plain, up, down, cell_count)
+  withhold_masked(edit wires, plain, up, down, cell_count)
   wires
 }
 
 // When many wires are bad, neighboring inputs can swing together unseen. This takes back the passes
 // that may be due to that, so that nobody replaces a cell on their evidence.
-fn withhold_doubtful(
+fn withhold_masked(
   edit wires: Wires,
   plain: Voltages,
   up: Voltages,
@@ -338,10 +343,10 @@ fn withhold_doubtful(
   claim only_withholds(wires, old wires)
   claim if are_unused_sound(old wires, cell_count) { are_unused_sound(wires, cell_count) }
 
-  // No load moves a cell this far. If its wires passed all the same, no pass can be trusted.
+  // Only a bad wire can make a reading jump. If its wires passed anyway, no pass can be trusted.
   for cell in 0..cell_count {
-    has_moved = (plain[cell] - up[cell]).abs() >= broken_swing
-    if has_moved and wires[cell] is :sound and wires[cell + 1] is :sound {
+    has_jumped = (plain[cell] - up[cell]).abs() >= beyond_any_load
+    if has_jumped and wires[cell] is :sound and wires[cell + 1] is :sound {
       withhold(edit wires[..cell_count + 1])
     }
   }
@@ -375,8 +380,8 @@ fn least_swings(up: Voltages, down: Voltages, cell_count: CellCount) -> Swings {
 
   // No swing is overlooked: a cell's two readings only differ if one of its wires shows one.
   claim every cell in 0..cell_count {
-    up[cell] - down[cell] - ripple <= result[cell + 1]
-      and down[cell] - up[cell] - ripple <= result[cell]
+    up[cell] - down[cell] - most_drift <= result[cell + 1]
+      and down[cell] - up[cell] - most_drift <= result[cell]
   }
 
   var swings = [0; wires_per_chip], carried = 0
@@ -408,14 +413,15 @@ fn least_swings(up: Voltages, down: Voltages, cell_count: CellCount) -> Swings {
 }
 
 fn carry(swing: Size, gain: Millivolts, loss: Millivolts) -> Int {
-  if loss == full_scale { 0 } else { max(0, swing + gain - loss - ripple) }
+  if loss == full_scale { 0 } else { max(0, swing + gain - loss - most_drift) }
 }
 
 // Whether inputs that really swung this far could have given these readings.
 spec fn explains(actual: Swings, up: Voltages, down: Voltages, cell_count: CellCount) -> Bool {
   (every at in 0..wires_per_chip { actual[at] >= 0 }) and every cell in 0..cell_count {
     error = (up[cell] - down[cell]) - (actual[cell + 1] - actual[cell])
-    (error <= ripple or down[cell] == full_scale) and (error >= -ripple or up[cell] == full_scale)
+    (error <= most_drift or down[cell] == full_scale)
+      and (error >= -most_drift or up[cell] == full_scale)
   }
 }
 

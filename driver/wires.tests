@@ -92,9 +92,9 @@ test "a sound wire is never blamed" (states: [WireState; 7], cells: [CellState; 
   }
 }
 
-test "ripple on every cell doesn't add up to a loose wire" {
+test "a drift in every cell doesn't add up to a loose wire" {
   steady: Voltages = [3300; 12]
-  moved: Voltages = [each(3300 - ripple, 3300 + ripple); 12]
+  moved: Voltages = [each(3300 - most_drift, 3300 + most_drift); 12]
   expect grade(steady, steady, moved, 12) == [Wire.sound; 13]
 }
 
