@@ -9,6 +9,7 @@ import ./driver/balance { Planner }
 import ./driver/cells
 import ./driver/charging
 import ./driver/diagnosis
+import ./driver/flicker
 import ./driver/link { Link, Pause, Sample }
 import ./driver/record
 import ./driver/replies
@@ -19,7 +20,7 @@ import ./driver/spells { Spells }
 import ./driver/switches
 import ./driver/wear { WearTracker }
 import ./driver/wires { WireTester }
-import ./protocol { Bus, CellCount, Millivolts }
+import ./protocol { Bus, CellCount }
 
 pub type BadWire = record.BadWire
 pub type Cell = cells.Cell
@@ -320,8 +321,11 @@ fn Monitor.read_and_balance(edit self) {
   Bus.wait(@timing.settle)
   @measure()
 
-  // If a reading is missing, nothing will be drained or charged, so only a doubt needs settling.
-  if @cells.all(cell => cell.reading is :valid(_)) or @tester.doubts.has(true) { @measure_again() }
+  // If a reading is missing, nothing will be drained or charged, so only a blind spot calls for a
+  // second conversion.
+  is_complete = @cells.all(cell => cell.reading is :valid(_))
+  if is_complete or @tester.blind_spots.has(true) { @measure_again() }
+  if is_complete { @reconcile_readings() }
 
   // Make sure that no resistor stuck meanwhile.
   if not @link.confirm_pause() {
@@ -577,48 +581,27 @@ fn Monitor.measure(edit self) {
   }
 }
 
-// A wire that's open for an instant can move a reading by less than the test notices, and still by
-// enough to turn a decision. It can't spoil two conversions. If a reading is already missing, this
-// only looks at the chips that are in doubt.
+// A wire that's open for an instant can't spoil two plain conversions.
 fn Monitor.measure_again(edit self) {
-  proved require every cell in @cells { is_well_founded(cell, @samples, @tester) }
   claim Bus.transfer.calls.size <= 6
   claim switches.sent_no_drain() and replies.asked_no_status()
   claim Link.convert(command: :measure).calls.size == 1
   claim is_plain_conversion(@second_samples)
+  claim flicker.only_drops(old @cells, @cells)
+
+  @link.convert(:measure, edit @second_samples[..])
+  flicker.check_blind_spots(edit @cells[..], @second_samples, @tester, @link.cells_per_chip)
+}
+
+fn Monitor.reconcile_readings(edit self) {
+  proved require every cell in @cells { is_well_founded(cell, @samples, @tester) }
   claim every cell in @cells {
-    if (old @cells).all(it => it.reading is :valid(_)) or @tester.doubts[cell.chip] {
-      is_confirmed(cell, @samples, @second_samples, @tester, @limits)
-    } else {
-      is_well_founded(cell, @samples, @tester)
-    }
+    is_confirmed(cell, @samples, @second_samples, @tester, @limits)
   }
 
   claim every at, cell in old @cells { cell.reading is :valid(_) or @cells[at] == cell }
 
-  is_complete = @cells.all(cell => cell.reading is :valid(_))
-  @link.convert(:measure, edit @second_samples[..])
-  @tester.settle_doubts(@samples, @second_samples, @link.cells_per_chip)
-  for edit cell in @cells {
-    :valid(first) = cell.reading else continue
-    is_in_doubt = @tester.doubts[cell.chip]
-    if not is_complete and not is_in_doubt { continue }
-    cell.reading = match @second_samples[cell.chip] {
-      none => :invalid(:no_answer)
-      some(_) if is_in_doubt => :invalid(:unsteady)
-      some(sample) => reconcile(first, sample.millivolts[cell.channel], @limits)
-    }
-  }
-}
-
-// If only one reading is within the limits, a cell that's right at a limit gets the other. A wider
-// gap is the doing of a wire or a load, and mustn't be blamed on the cell.
-fn reconcile(first: Millivolts, second: Millivolts, limits: Limits) -> Reading {
-  is_first_within = limits.lowest <= first <= limits.highest
-  is_second_within = limits.lowest <= second <= limits.highest
-  if is_first_within == is_second_within { return :valid(first) }
-  if (first - second).abs() > wires.most_drift { return :invalid(:unsteady) }
-  :valid(if is_first_within { second } else { first })
+  flicker.reconcile_readings(edit @cells[..], @second_samples, @limits)
 }
 
 // A cell with a broken wire can read nothing in a plain conversion. It shows once the inputs are

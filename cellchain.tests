@@ -1,5 +1,6 @@
 import sim
 import tasks
+import ./protocol { Millivolts }
 import ./simulator { Battery }
 import ./tests/batteries { one_chip, set_voltages }
 
@@ -122,22 +123,6 @@ test "charging is allowed at each limit, and refused just past it" {
   expect scanned().charging() == :refused(:too_low(cell))
   Bus.cells[cell].millivolts = each(3651.0, 9000.0)
   expect scanned().charging() == :refused(:too_high(cell))
-}
-
-fn reconciled(first: Millivolts, second: Millivolts) -> Reading {
-  reconcile(first, second, lifepo4)
-}
-
-test reconciled {
-  3300, 3650 => :valid(3300)
-  3700, 3651 => :valid(3700)
-  3626, 3651 => :valid(3651)
-  3651, 3626 => :valid(3651)
-  3625, 3651 => :invalid(:unsteady)
-  3651, 3625 => :invalid(:unsteady)
-  2500, 2499 => :valid(2499)
-  2499, 2500 => :valid(2499)
-  2525, 2499 => :invalid(:unsteady)
 }
 
 test "charging stops when the readings get old, counting from before they were taken" {
@@ -324,7 +309,7 @@ test "an unlisted cell that has been seen isn't forgotten when it dies" {
   expect monitor.charging() == :refused(:unlisted_cells)
 }
 
-fn are_accepted(highest: protocol.Millivolts, drain_above: protocol.Millivolts) -> Bool {
+fn are_accepted(highest: Millivolts, drain_above: Millivolts) -> Bool {
   _ = tasks.isolated(() => Limits { lowest: 2500, highest, drain_above }) catch _ { return false }
   true
 }

@@ -36,21 +36,22 @@ type Voltages = [Millivolts; channels_per_chip]
 // Each list has an item for each chip.
 pub type WireTester {
   pub readonly pulled_up: List<Sample?>,
-  pulled_down: List<Sample?>,
+  pub readonly pulled_down: List<Sample?>,
 
   // How each of the two tests graded the wires. If there was only one, these are the same.
   first_test: List<Wires?>,
   second_test: List<Wires?>,
 
   // Whether a wire may have been open for the plain conversion without the test showing it.
-  pub readonly doubts: List<Bool>,
+  // flicker.stet looks into those chips.
+  pub readonly blind_spots: List<Bool>,
   pub readonly chip_count: Size,
 }
   where pulled_up.size == chip_count,
     pulled_down.size == chip_count,
     first_test.size == chip_count,
     second_test.size == chip_count,
-    doubts.size == chip_count
+    blind_spots.size == chip_count
 
 pub fn WireTester.new(chip_count: Size) -> WireTester {
   WireTester {
@@ -58,7 +59,7 @@ pub fn WireTester.new(chip_count: Size) -> WireTester {
     pulled_down: List.filled(chip_count, none),
     first_test: List.filled(chip_count, none),
     second_test: List.filled(chip_count, none),
-    doubts: List.filled(chip_count, false),
+    blind_spots: List.filled(chip_count, false),
     chip_count,
   }
 }
@@ -88,7 +89,7 @@ pub fn WireTester.run(edit self, edit link: Link, measured: [Sample?]) {
     }
 
     @first_test[at] = @grade_and_compare(at, measured[at], link.cells_per_chip[at])
-    @doubts[at] = @has_blind_spot(at, measured[at], link.cells_per_chip[at])
+    @blind_spots[at] = @has_blind_spot(at, measured[at], link.cells_per_chip[at])
   }
 
   if @first_test.any(found => found is some(wires) and wires.any(wire => wire is not :sound)) {
@@ -115,26 +116,6 @@ pub fn WireTester.fault(self, chip: Size, channel: Channel) -> Fault? {
   if negative is :unknown or positive is :unknown { return :obscured }
   is_steady = earlier[channel] == later[channel] and earlier[channel + 1] == later[channel + 1]
   if is_steady { none } else { :unsteady }
-}
-
-// Clears the doubt about each chip whose cells read the same in a second plain conversion.
-pub fn WireTester.settle_doubts(
-  edit self,
-  measured: [Sample?],
-  again: [Sample?],
-  cells_per_chip: [CellCount],
-) {
-  require measured.size == again.size == cells_per_chip.size == @chip_count
-  claim identical(self, WireTester { ..old self, doubts: @doubts })
-
-  if not @doubts.has(true) { return }
-  shared = @shared_move(measured, again, cells_per_chip)
-  for chip, cell_count in cells_per_chip {
-    (some(first), some(second)) = (measured[chip], again[chip]) else continue
-    if @doubts[chip] {
-      @doubts[chip] = @has_moved(chip, first.millivolts, second.millivolts, cell_count, shared)
-    }
-  }
 }
 
 // Whether the latest run found a wire sound each time that it tested it.
@@ -235,61 +216,6 @@ fn WireTester.has_blind_spot(self, chip: Size, measured: Sample?, cell_count: Ce
     (up, down) = (pulled_up.millivolts[cell], pulled_down.millivolts[cell])
     if min(up, down) == 0 or max(up, down) == full_scale { return true }
     if has_bad_wire and plain.millivolts[cell] > (up + down) / 2 + most_drift { return true }
-  }
-
-  false
-}
-
-// How far all the living cells moved together. That's the doing of a load, or of a ripple that
-// has slipped in phase, since a wire can't move two cells the same way.
-fn WireTester.shared_move(
-  self,
-  measured: [Sample?],
-  again: [Sample?],
-  cells_per_chip: [CellCount],
-) -> Int {
-  require measured.size == again.size == cells_per_chip.size == @chip_count
-
-  var least = full_scale, most = -full_scale, compared = 0
-  for chip, cell_count in cells_per_chip {
-    (some(first), some(second)) = (measured[chip], again[chip]) else continue
-    for cell in 0..cell_count {
-      (before, after) = (first.millivolts[cell], second.millivolts[cell])
-      is_living = cells.dead_below <= before < full_scale and after < full_scale
-      if @fault(chip, cell) is not none or not is_living { continue }
-      least = min(least, after - before)
-      most = max(most, after - before)
-      compared += 1
-    }
-  }
-
-  if compared < 2 { 0 } else if least > 0 { least } else { min(most, 0) }
-}
-
-// Whether any of a chip's measured cells moved by more than it shares with the others.
-fn WireTester.has_moved(
-  self,
-  chip: Size,
-  first: Voltages,
-  second: Voltages,
-  cell_count: CellCount,
-  shared: Int,
-) -> Bool {
-  require chip < @chip_count, -full_scale <= shared <= full_scale
-
-  down = (@pulled_down[chip] else return true).millivolts
-  var has_input_fallen = false
-  for cell in 0..cell_count {
-    if @fault(chip, cell) is not none { continue }
-
-    // A broken wire can pass among dead cells, and then stays where the test left it, which spoils
-    // just their second readings. A flicker at the other wire looks the same, but it also moves the
-    // cell before, unless that's off the scale.
-    has_fallen = down[cell] == 0 and second[cell] <= most_drift < first[cell]
-    if has_fallen and (cell == 0 or second[cell - 1] < full_scale) { has_input_fallen = true }
-    if has_input_fallen and first[cell] < cells.dead_below { continue }
-    move = second[cell] - first[cell]
-    if move < min(shared, 0) - most_drift or move > max(shared, 0) + most_drift { return true }
   }
 
   false

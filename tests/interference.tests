@@ -287,7 +287,7 @@ test "whatever else is wrong with a chip, a flicker moves no reading by over 25 
 }
 
 // Its last wire has a kilohm, so the test currents can't vouch for its last cell.
-fn chip_in_doubt() -> Battery {
+fn chip_with_blind_spot() -> Battery {
   var battery = one_chip([3300, 3300, 3100, 3300])
   battery.chips[0].wires[0] = :broken
   battery.chips[0].wires[4] = :loose(1000.0)
@@ -295,7 +295,7 @@ fn chip_in_doubt() -> Battery {
 }
 
 test "with no flicker, a chip that's measured again keeps its readings, ripple or not" {
-  var trial = Trial(chip_in_doubt(), Ripple { millivolts: each(0.0, 50.0), hertz: 99.0 })
+  var trial = Trial(chip_with_blind_spot(), Ripple { millivolts: each(0.0, 50.0), hertz: 99.0 })
   for _ in 0..100 {
     // The retries let the ripple slip by over 25 mV between the two plain conversions.
     trial.rig.battery.chips[0].commands_to_miss = [:pull_up, :pull_up, :pull_down, :pull_down]

@@ -332,7 +332,7 @@ test "a chip that falls silent after the measuring loses its readings, and the o
   ]
 }
 
-test "a chip that's in doubt loses its readings if it isn't measured again, and no other does" {
+test "a chip with a blind spot loses its readings if it isn't measured again, and no other does" {
   var audit = Audit(small_site)
   _ = audit.judge_scan([
     (0, :break_wire(0, 0)),

@@ -26,7 +26,7 @@ test "on the slowest bus, a sound battery is charged, and just its bad wires are
   expect trial.bad_wires() == [(0, 3, 1, :broken), (1, 5, 1, :loose)]
 }
 
-// Wires of a kilohm put the faulty chip in doubt, so it's measured again up to 250 ms later.
+// Wires of a kilohm give the faulty chip a blind spot, so it's measured again up to 250 ms later.
 test "at up to 100 us a byte, the ripple changes no verdict, even beside a fault" (seed: Int) {
   var rng = random.new(seed)
   micros = 100 - rng.below(1 + rng.below(93))
