@@ -5,6 +5,8 @@ pub module
 
 must only panic explicitly
 
+part driver/scan_steps
+
 import ./driver/balance { Planner }
 import ./driver/cells
 import ./driver/charging
@@ -45,9 +47,6 @@ pub type WornCell = record.WornCell
 // Typical limits for two chemistries. A cell's data sheet has the last word.
 pub const lifepo4: Limits = Limits { lowest: 2500, highest: 3650, drain_above: 3400 }
 pub const nmc: Limits = Limits { lowest: 2800, highest: 4200, drain_above: 3900 }
-
-// An unused channel is wired to its neighbor, so one that reads more than this has a cell on it.
-const most_on_unused_channel = 500
 
 pub data NoChips {}
 
@@ -291,56 +290,15 @@ pub fn Monitor.scan(edit self) uses protocol.Bus {
     if command is :measure { wear.is_borne_out(old @wear, @wear, @cells, found, @limits) }
   }
 
-  @read_and_balance()
+  for edit cell in @cells { cell.is_draining = false }
+  @take_readings()
 
   // One answer from beyond the last chip may have been stray bytes.
   if @link.extra_answers >= 2 { @has_unlisted_cells = true }
   @drain_request = requests.unless_met(@drain_request, @cells)
+  @drain_fullest()
   @wear.note_scan(@cells, @samples, @second_samples, @limits)
   spells.note_scan(edit @wire_spells[..], @cells)
-}
-
-fn Monitor.read_and_balance(edit self) {
-  claim (@link.extra_answers > 0) == replies.has_heard(@link.chips.size)
-  claim balance.keeps_heat_limits(@cells, @samples, old @limits, old @heat)
-  claim every Bus.transfer(request, _) returned _ {
-    if switches.is_drain(request) {
-      switches.spares_neighbors(request, @link.cells_per_chip)
-        and switches.spares_lowest(request, @cells)
-    }
-  }
-
-  for edit cell in @cells { cell.is_draining = false }
-  has_timed_out = Bus.now() >= @quiet_at
-  pause = @link.pause()
-  if not is_quiet(pause, has_timed_out) {
-    @record_failed_pause(has_timed_out)
-    return
-  }
-
-  Bus.wait(@timing.settle)
-  @measure()
-
-  // If a reading is missing, nothing will be drained or charged, so only a blind spot calls for a
-  // second conversion.
-  is_complete = @cells.all(cell => cell.reading is :valid(_))
-  if is_complete or @tester.blind_spots.has(true) { @measure_again() }
-  if is_complete { @reconcile_readings() }
-
-  // Make sure that no resistor stuck meanwhile.
-  if not @link.confirm_pause() {
-    if @link.is_any_on() { @record_failed_pause(should_be_off: true) } else { @drop_unconfirmed() }
-    return
-  }
-
-  if @cells.any(cell => cell.reading is :invalid(_)) { return }
-  if @may_have_unlisted_cells() or not @is_fresh(Bus.now()) { return }
-  requested = requests.unless_met(@drain_request, @cells)?.cell
-  @planner.choose(edit @cells[..], @samples, @second_samples, @limits, @heat, requested)
-  if @cells.any(cell => cell.is_draining) {
-    @link.drain(@cells)
-    @quiet_at = Bus.now() + protocol.drain_timeout
-  }
 }
 
 // Ask this after each scan, and turn the charger off at the time it gives unless a later answer has
@@ -491,174 +449,4 @@ fn Monitor.may_have_unlisted_cells(self) -> Bool { @has_unlisted_cells or @link.
 // If the clock has gone back, nothing is known about the readings' age.
 fn Monitor.is_fresh(self, now: Duration) -> Bool {
   @measured_at <= now < @measured_at + @timing.max_age
-}
-
-// A chip that doesn't answer may still be draining, which would disturb the next chip's cells too.
-// The others can be read once its timer has run out.
-table is_quiet(pause: Pause, has_timed_out: Bool) -> Bool {
-  :all_off     | _ => true
-  :unconfirmed | _ => has_timed_out
-  :some_on     | _ => false
-}
-
-fn Monitor.record_failed_pause(edit self, should_be_off: Bool) {
-  claim @cells.all(cell => cell.reading is :invalid(_))
-
-  for edit cell in @cells {
-    cell.reading = :invalid(match @link.chips[cell.chip].conducting {
-      none => :no_answer
-
-      // Until its timer has run out, the chip may just have missed the commands.
-      some(bits) if should_be_off and ((bits >> cell.channel) & 1) == 1 => :stuck_resistor
-      some(_) => :not_paused
-    })
-  }
-}
-
-// A silent chip can't report a stuck resistor, which would disturb the next chip's nearest cell
-// too.
-fn Monitor.drop_unconfirmed(edit self) {
-  claim every at, cell in @cells { cell.reading is :invalid(_) or cell == (old @cells)[at] }
-  claim every at in 0..@cells.size { is_undisturbed(at, @cells, @link.chips) }
-  claim @link.chips.all(chip => chip.conducting == 0)
-    or @cells.any(cell => cell.reading is :invalid(_))
-
-  for at in 0..@cells.size {
-    if @cells[at].reading is :invalid(_) { continue }
-    if @may_be_on(at) {
-      @cells[at].reading = :invalid(:no_answer)
-    } else if @may_be_on(at - 1) or @may_be_on(at + 1) {
-      @cells[at].reading = :invalid(:not_paused)
-    }
-  }
-
-  prove every chip in 0..@link.chips.size {
-    @link.chips[chip].conducting == 0 or @cells.any(cell => cell.reading is :invalid(_))
-  } by {
-    cells.lists_each_cell(@cells, @link.cells_per_chip, chip, 0)
-  }
-}
-
-fn Monitor.may_be_on(self, at: Int) -> Bool {
-  @cells.get(at) is some(cell) and @link.chips[cell.chip].conducting != 0
-}
-
-// A broken wire can hold a believable voltage for a long time, so no reading counts until its wires
-// have passed a test. That comes second, so that it catches a wire that broke just before the
-// reading.
-fn Monitor.measure(edit self) {
-  claim Bus.transfer.calls.size <= 30
-  claim Bus.transfer.calls.size <= 18 or @cells.any(cell => cell.reading is :invalid(_))
-  claim Link.convert(command: :measure).calls.size == 1
-  claim switches.sent_no_drain() and replies.asked_no_status()
-  claim Bus.now called and Bus.now.calls[0].result == @measured_at
-  claim before Link.convert { Bus.now called }
-  claim before Link.convert(_, command) { (command is :measure) == (Link.convert never called) }
-  claim is_plain_conversion(@samples)
-  claim every cell in @cells { is_well_founded(cell, @samples, @tester) }
-  claim @tester.has_tested(@samples, @link.cells_per_chip)
-
-  @measured_at = Bus.now()
-  @link.convert(:measure, edit @samples[..])
-  @tester.run(edit @link, @samples)
-  if @sees_unlisted_cells() { @has_unlisted_cells = true }
-  for at, edit cell in @cells {
-    invariant every done in @cells[..at] { is_well_founded(done, @samples, @tester) }
-
-    cell.reading = match (@samples[cell.chip], @tester.fault(cell.chip, cell.channel)) {
-      (_, some(fault)) => :invalid(fault)
-      (none, none) => :invalid(:no_answer)
-      (some(sample), none) => :valid(sample.millivolts[cell.channel])
-    }
-  }
-
-  prove every chip, cell_count in @link.cells_per_chip {
-    every wire in 0..=cell_count {
-      @tester.has_passed(chip, wire) or @cells.any(cell => cell.reading is :invalid(_))
-    }
-  } by {
-    cells.lists_each_cell(@cells, @link.cells_per_chip, chip, min(wire, cell_count - 1))
-  }
-}
-
-// A wire that's open for an instant can't spoil two plain conversions.
-fn Monitor.measure_again(edit self) {
-  claim Bus.transfer.calls.size <= 6
-  claim switches.sent_no_drain() and replies.asked_no_status()
-  claim Link.convert(command: :measure).calls.size == 1
-  claim is_plain_conversion(@second_samples)
-  claim flicker.only_drops(old @cells, @cells)
-
-  @link.convert(:measure, edit @second_samples[..])
-  flicker.check_blind_spots(edit @cells[..], @second_samples, @tester, @link.cells_per_chip)
-}
-
-fn Monitor.reconcile_readings(edit self) {
-  proved require every cell in @cells { is_well_founded(cell, @samples, @tester) }
-  claim every cell in @cells {
-    is_confirmed(cell, @samples, @second_samples, @tester, @limits)
-  }
-
-  claim every at, cell in old @cells { cell.reading is :valid(_) or @cells[at] == cell }
-
-  flicker.reconcile_readings(edit @cells[..], @second_samples, @limits)
-}
-
-// A cell with a broken wire can read nothing in a plain conversion. It shows once the inputs are
-// pulled up, since the chip's supply comes from the top of all its cells.
-fn Monitor.sees_unlisted_cells(self) -> Bool {
-  @has_voltage_on_unused_channel(@samples) or @has_voltage_on_unused_channel(@tester.pulled_up)
-}
-
-fn Monitor.has_voltage_on_unused_channel(self, samples: [Sample?]) -> Bool {
-  require samples.size == @link.chips.size
-
-  for at, cell_count in @link.cells_per_chip {
-    sample = samples[at] else continue
-    if sample.millivolts[cell_count..].any(it => it > most_on_unused_channel) { return true }
-  }
-
-  false
-}
-
-spec fn is_plain_conversion(samples: [Sample?]) -> Bool {
-  every Link.convert(_, command, found) returned _ {
-    if command is :measure { found == samples }
-  }
-}
-
-spec fn is_well_founded(cell: Cell, samples: [Sample?], tester: WireTester) -> Bool {
-  if cell.reading is :valid(millivolts) {
-    samples.get(cell.chip) is some(some(sample))
-      and millivolts == sample.millivolts[cell.channel]
-      and tester.has_passed(cell.chip, cell.channel)
-      and tester.has_passed(cell.chip, cell.channel + 1)
-  }
-}
-
-// A valid reading is the first conversion's, unless only the second is outside the limits, and is
-// close to it. It's only within the limits if both are.
-spec fn is_confirmed(
-  cell: Cell,
-  samples: [Sample?],
-  second_samples: [Sample?],
-  tester: WireTester,
-  limits: Limits,
-) -> Bool {
-  :valid(millivolts) = cell.reading else return true
-  first = link.voltage_of(cell, samples) else return false
-  second = link.voltage_of(cell, second_samples) else return false
-  if limits.lowest <= first <= limits.highest and not (limits.lowest <= second <= limits.highest) {
-    is_well_founded(cell, second_samples, tester) and -25 <= millivolts - first <= 25
-  } else {
-    is_well_founded(cell, samples, tester)
-  }
-}
-
-spec fn is_undisturbed(at: Int, all_cells: [Cell], chips: [link.Chip]) -> Bool {
-  if all_cells.get(at)?.reading is some(:valid(_)) {
-    every near in at - 1..=at + 1 {
-      if all_cells.get(near) is some(cell) { chips.get(cell.chip)?.conducting == 0 }
-    }
-  }
 }
