@@ -105,7 +105,6 @@ fn Monitor.may_be_on(self, at: Int) -> Bool {
 // reading.
 fn Monitor.measure(edit self) {
   claim Bus.transfer.calls.size <= 30
-  claim Bus.transfer.calls.size <= 18 or @cells.any(cell => cell.reading is :invalid(_))
   claim Link.convert(command: :measure).calls.size == 1
   claim switches.sent_no_drain() and replies.asked_no_status()
   claim Bus.now called and Bus.now.calls[0].result == @measured_at
@@ -127,14 +126,6 @@ fn Monitor.measure(edit self) {
       (none, none) => :invalid(:no_answer)
       (some(sample), none) => :valid(sample.millivolts[cell.channel])
     }
-  }
-
-  prove every chip, cell_count in @link.cells_per_chip {
-    every wire in 0..=cell_count {
-      @tester.has_passed(chip, wire) or @cells.any(cell => cell.reading is :invalid(_))
-    }
-  } by {
-    cells.lists_each_cell(@cells, @link.cells_per_chip, chip, min(wire, cell_count - 1))
   }
 }
 

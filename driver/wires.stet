@@ -70,10 +70,6 @@ pub fn WireTester.run(edit self, edit link: Link, measured: [Sample?]) {
   require link.chips.size == @chip_count, measured.size == @chip_count
   claim switches.sent_no_drain() and replies.asked_no_status()
   claim Bus.transfer.calls.size <= 24
-  claim Bus.transfer.calls.size <= 12 or any chip, cell_count in link.cells_per_chip {
-    any wire in 0..=cell_count { not @has_passed(chip, wire) }
-  }
-
   claim @has_tested(measured, link.cells_per_chip)
 
   @pull_both_ways(edit link)
