@@ -5,7 +5,7 @@ pub module
 
 must only panic explicitly
 
-part driver/scan_steps
+part driver/scan_steps, driver/unlisted
 
 import ./driver/balance { Planner }
 import ./driver/cells
@@ -268,8 +268,8 @@ pub fn Monitor.scan(edit self) uses protocol.Bus {
   claim Link.drain called or @cells.all(cell => not cell.is_draining)
 
   // A status from beyond the last chip counts in just the scan that hears it, which drains nothing.
-  claim (@link.extra_answers > 0) == replies.has_heard(@link.chips.size)
-  claim Link.drain never called or not @may_have_unlisted_cells()
+  claim (@link.extra_chip is not :unheard) == replies.has_heard(@link.chips.size)
+  claim Link.drain never called or (not @has_unlisted_cells and @link.extra_chip is :unheard)
 
   // A request ends just when it's met, and then the scan that ends it gives its cell no favor.
   claim requests.follows_rules(old @drain_request, @drain_request, @cells)
@@ -291,10 +291,9 @@ pub fn Monitor.scan(edit self) uses protocol.Bus {
   }
 
   for edit cell in @cells { cell.is_draining = false }
-  @take_readings()
-
-  // One answer from beyond the last chip may have been stray bytes.
-  if @link.extra_answers >= 2 { @has_unlisted_cells = true }
+  is_paused = @pause_draining()
+  if is_paused { @take_readings() }
+  @note_unlisted_cells(has_measured: is_paused)
   @drain_request = requests.unless_met(@drain_request, @cells)
   @drain_fullest()
   @wear.note_scan(@cells, @samples, @second_samples, @limits)
@@ -309,7 +308,7 @@ pub fn Monitor.charging(self) -> Charging uses protocol.Bus {
     and (result is :allowed_until(_))
       == (@cells.all(cell => charging.is_within_limits(cell, @limits))
         and not @has_unlisted_cells
-        and @link.extra_answers == 0
+        and @link.extra_chip is :unheard
         and @measured_at <= now < @measured_at + @timing.max_age)
 
   // Whatever the limits are, a cell that's called dead is never charged.
@@ -320,7 +319,7 @@ pub fn Monitor.charging(self) -> Charging uses protocol.Bus {
 
   now = Bus.now()
   if charging.first_objection(@cells, @limits) is some(refusal) { return :refused(refusal) }
-  if @may_have_unlisted_cells() { return :refused(:unlisted_cells) }
+  if not @trusts_layout() { return :refused(:unlisted_cells) }
   if not @is_fresh(now) { return :refused(:stale) }
   :allowed_until(@measured_at + @timing.max_age)
 }
@@ -443,8 +442,6 @@ pub fn Monitor.load_record(edit self, bytes: [u8]) fails LoadError {
   @wear = WearTracker(contents.gaps)
   @wire_spells = contents.wires
 }
-
-fn Monitor.may_have_unlisted_cells(self) -> Bool { @has_unlisted_cells or @link.extra_answers > 0 }
 
 // If the clock has gone back, nothing is known about the readings' age.
 fn Monitor.is_fresh(self, now: Duration) -> Bool {

@@ -32,6 +32,15 @@ pub fn voltage_in(samples: [Sample?], cell: Cell) -> Millivolts {
 // What the latest pause found out about the resistors.
 pub type Pause = all_off | some_on | unconfirmed
 
+// How many replies have had a status from beyond the last chip. Two are more than one stray reply
+// can explain, so no more are counted.
+pub type ExtraChip = unheard | heard_once | heard_twice
+
+table after_answer(earlier: ExtraChip) -> ExtraChip {
+  :unheard                    => :heard_once
+  :heard_once or :heard_twice => :heard_twice
+}
+
 pub data Chip {
   // A bit for each resistor that was on after the latest pause, or none if the chip didn't say.
   conducting: u16? = none,
@@ -44,9 +53,8 @@ pub type Link {
   pub readonly cells_per_chip: List<CellCount>,
   pub readonly chips: List<Chip>,
 
-  // How many replies since the latest pause began had a status from beyond the last chip. The count
-  // stops at two, which is more than one stray reply can explain.
-  pub readonly extra_answers: Size = 0,
+  // This counts from when the latest pause began.
+  pub readonly extra_chip: ExtraChip = :unheard,
 
   // When the first conversion since the latest pause began.
   first_conversion_at: Duration? = none,
@@ -76,19 +84,17 @@ pub fn Link.pause(edit self) -> Pause {
 
   claim @is_status_as_reported()
   claim before Link.read_status { last send(command) returned _ and command is :pause }
-  claim (@extra_answers > 0) == replies.has_heard(@chips.size)
+  claim (@extra_chip is not :unheard) == replies.has_heard(@chips.size)
   claim (result is :some_on) == @chips.any(chip => chip.conducting is some(bits) and bits != 0)
 
   @first_conversion_at = none
-  @extra_answers = 0
+  @extra_chip = :unheard
   for edit chip in @chips { chip.conducting = none }
   for attempt in 0..max_attempts {
     invariant @is_status_as_reported() and Bus.transfer.calls.size == 2 * attempt
 
     send(:pause)
-
-    // One more block than there are chips is read, to see that the chain ends where it should.
-    @read_status(@chips.size + 1)
+    @read_status(listens_beyond: true)
     if @chips.all(chip => chip.conducting == 0) { return :all_off }
   }
 
@@ -102,11 +108,12 @@ pub fn Link.confirm_pause(edit self) -> Bool {
   claim switches.sent_no_drain()
   claim @is_status_as_reported()
   claim result == @chips.all(chip => chip.conducting == 0)
-  claim (@extra_answers > 0) == (old @extra_answers > 0 or replies.has_heard(@chips.size))
+  claim (@extra_chip is not :unheard)
+    == (old @extra_chip is not :unheard or replies.has_heard(@chips.size))
 
   for edit chip in @chips { chip.conducting = none }
   for _ in 0..max_attempts {
-    @read_status(@chips.size + Int(@extra_answers > 0))
+    @read_status(listens_beyond: @extra_chip is not :unheard)
     if @chips.all(chip => chip.conducting == 0) { return true }
     if @is_any_on() { return false }
   }
@@ -118,21 +125,21 @@ pub fn Link.is_any_on(self) -> Bool {
   @chips.any(chip => chip.conducting is some(bits) and bits != 0)
 }
 
-fn Link.read_status(edit self, block_count: Size) {
-  require @chips.size <= block_count <= @chips.size + 1
+// Listening beyond the last chip takes one more block, and shows whether the chain ends there.
+fn Link.read_status(edit self, listens_beyond: Bool) {
   claim Bus.transfer.calls.size == 1
   claim last Bus.transfer(request, reply) returned _
     and replies.is_request(request, :read_status)
     and every at, chip in @chips { takes_status(chip, (old @chips)[at], reply, at) }
-  claim @extra_answers
-    == if replies.has_heard(@chips.size) {
-      min(old @extra_answers + 1, 2)
-    } else {
-      old @extra_answers
-    }
+  claim if replies.has_heard(@chips.size) {
+    @extra_chip == if old @extra_chip is :unheard { ExtraChip.heard_once } else { :heard_twice }
+  } else {
+    @extra_chip == old @extra_chip
+  }
 
   size = protocol.status_block_size
-  Bus.transfer(frame(:read_status), edit @buffer[..block_count * size])
+  end = @chips.size * size
+  Bus.transfer(frame(:read_status), edit @buffer[..if listens_beyond { end + size } else { end }])
   for at in 0..@chips.size {
     block = @buffer[at * size..at * size + size]
     if is_status(block) {
@@ -141,9 +148,8 @@ fn Link.read_status(edit self, block_count: Size) {
     }
   }
 
-  end = @chips.size * size
-  if block_count > @chips.size and is_status(@buffer[end..end + size]) {
-    @extra_answers = min(@extra_answers + 1, 2)
+  if listens_beyond and is_status(@buffer[end..end + size]) {
+    @extra_chip = after_answer(@extra_chip)
   }
 }
 

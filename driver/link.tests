@@ -48,7 +48,7 @@ test "a chip that resets just as its count wraps gives no sample" {
 test "chips beyond a cut aren't confirmed, or waited for again" {
   Bus.cut_after = 1
   var link = Link([12, 4])
-  expect link.pause() == :unconfirmed and link.extra_answers == 0
+  expect link.pause() == :unconfirmed and link.extra_chip == :unheard
   expect link.first_cells() == [3300, none]
   expect Bus.transfer.calls.size == 2 * max_attempts + 2
 }
@@ -63,10 +63,10 @@ test "a resistor that stays on is found, even if its chip misses some requests" 
 
 test "a chain that's longer than the driver was told is noticed, and listened to again" {
   var link = Link([12])
-  expect link.pause() == :all_off and link.extra_answers == 1
-  expect link.confirm_pause() and link.extra_answers == 2
+  expect link.pause() == :all_off and link.extra_chip == :heard_once
+  expect link.confirm_pause() and link.extra_chip == :heard_twice
   Bus.chips[1].commands_to_miss = [:read_status]
-  expect link.pause() == :all_off and link.extra_answers == 0
+  expect link.pause() == :all_off and link.extra_chip == :unheard
 }
 
 test "a pause isn't confirmed by a chip's earlier answer" {
@@ -79,7 +79,7 @@ test "a pause isn't confirmed by a chip's earlier answer" {
 test "an extra chip is heard even from beyond a silent one" {
   var link = Link([12])
   Bus.chips[0].commands_to_miss = List.filled(max_attempts, :read_status)
-  expect link.pause() == :unconfirmed and link.extra_answers == 2
+  expect link.pause() == :unconfirmed and link.extra_chip == :heard_twice
 }
 
 // A resistor is on for just the first request.

@@ -2,20 +2,21 @@
 
 part of cellchain
 
-// An unused channel is wired to its neighbor, so one that reads more than this has a cell on it.
-const most_on_unused_channel = 500
-
-// Gives each cell a new reading, or the fault that kept it from having one.
-fn Monitor.take_readings(edit self) {
-  claim (@link.extra_answers > 0) == replies.has_heard(@link.chips.size)
-
+// Turns every resistor off, and lets the wires recover. If that fails, it returns false, and no
+// cell has a valid reading.
+fn Monitor.pause_draining(edit self) -> Bool {
   has_timed_out = Bus.now() >= @quiet_at
   if not is_quiet(@link.pause(), has_timed_out) {
     @record_failed_pause(has_timed_out)
-    return
+    return false
   }
 
   Bus.wait(@timing.settle)
+  true
+}
+
+// Gives each cell a new reading, or the fault that kept it from having one.
+fn Monitor.take_readings(edit self) {
   @measure()
 
   // If a reading is missing, nothing will be drained or charged, so only a blind spot calls for a
@@ -40,7 +41,7 @@ fn Monitor.drain_fullest(edit self) {
     }
   }
 
-  if not @has_every_reading() or @may_have_unlisted_cells() or not @is_fresh(Bus.now()) { return }
+  if not @has_every_reading() or not @trusts_layout() or not @is_fresh(Bus.now()) { return }
   @planner.choose(edit @cells[..], @samples, @second_samples, @limits, @heat, @drain_request?.cell)
   if @cells.any(cell => cell.is_draining) {
     @link.drain(@cells)
@@ -117,7 +118,6 @@ fn Monitor.measure(edit self) {
   @measured_at = Bus.now()
   @link.convert(:measure, edit @samples[..])
   @tester.run(edit @link, @samples)
-  if @sees_unlisted_cells() { @has_unlisted_cells = true }
   for at, edit cell in @cells {
     invariant every done in @cells[..at] { is_well_founded(done, @samples, @tester) }
 
@@ -150,23 +150,6 @@ fn Monitor.reconcile_readings(edit self) {
   claim every at, cell in old @cells { cell.reading is :valid(_) or @cells[at] == cell }
 
   flicker.reconcile_readings(edit @cells[..], @second_samples, @limits)
-}
-
-// A cell with a broken wire can read nothing in a plain conversion. It shows once the inputs are
-// pulled up, since the chip's supply comes from the top of all its cells.
-fn Monitor.sees_unlisted_cells(self) -> Bool {
-  @has_voltage_on_unused_channel(@samples) or @has_voltage_on_unused_channel(@tester.pulled_up)
-}
-
-fn Monitor.has_voltage_on_unused_channel(self, samples: [Sample?]) -> Bool {
-  require samples.size == @link.chips.size
-
-  for at, cell_count in @link.cells_per_chip {
-    sample = samples[at] else continue
-    if sample.millivolts[cell_count..].any(it => it > most_on_unused_channel) { return true }
-  }
-
-  false
 }
 
 spec fn is_plain_conversion(samples: [Sample?]) -> Bool {
