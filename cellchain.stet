@@ -408,8 +408,8 @@ pub fn Monitor.report_wire_mended(edit self, chip: Int, wire: Int) fails NotInLa
 
   cell_count = @link.cells_per_chip.get(chip) else fail NotInLayout {}
   if not (0 <= wire <= cell_count) { fail NotInLayout {} }
-  wires_below = @link.cells_per_chip[..chip].sum() + chip
-  @wire_spells[wires_below + wire] = none
+  cells_below = @link.cells_per_chip[..chip].sum() + wire
+  @wire_spells[spells.place_of(chip, cells_below)] = none
 }
 
 // Returns the service record as bytes, for the program to store.

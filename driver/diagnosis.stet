@@ -5,15 +5,16 @@ must only panic explicitly
 import ../protocol { Millivolts }
 import ./cells { Cell, Fault, Reading, Wire, dead_below }
 import ./charging
+import ./median
 import ./settings { Limits }
 import ./wear { Gap }
 
 pub type Diagnosis =
   | good
   | dead
-  | weak      // It's well below the typical cell.
-  | flat      // It's under its lower limit, but the typical cell isn't much better.
-  | high      // It's well above the typical cell.
+  | weak      // It's well below the median cell.
+  | flat      // It's under its lower limit, but the median cell isn't much better.
+  | high      // It's well above the median cell.
   | doubtful  // It's within its limits, and would be weak or high, but too few cells were measured.
   | worn      // The service record lists it, and it would be good, weak, high or doubtful.
   | overcharged
@@ -63,34 +64,34 @@ pub fn diagnose(all_cells: [Cell], gaps: [Gap?], limits: Limits) -> List<Diagnos
   claim fits_voltages(result, all_cells, limits)
   claim fits_record(result, gaps)
 
-  typical = typical_voltage(all_cells)
+  median_voltage = living_median(all_cells)
   measured = all_cells.count(cell => cell.reading is :valid(_))
   are_few_measured = measured <= all_cells.size / 2
   List.filled_by(all_cells.size, at => {
-    found = diagnose_cell(all_cells[at].reading, typical, are_few_measured, limits)
+    found = diagnose_cell(all_cells[at].reading, median_voltage, are_few_measured, limits)
     if gaps[at] is not none and found is :good | :weak | :high | :doubtful { :worn } else { found }
   })
 }
 
 // The median of the living cells, or the higher of the middle two. It's none if there are none.
-fn typical_voltage(all_cells: [Cell]) -> Millivolts? {
+fn living_median(all_cells: [Cell]) -> Millivolts? {
   claim (result is none) == living_voltages(all_cells).is_empty()
-  claim if result is some(middle) { middle == median(all_cells) }
+  claim if result is some(middle) { middle == median_by_sorting(all_cells) }
 
   var voltages = List<Millivolts>()
+  voltages.reserve(all_cells.size)
   for at, cell in all_cells {
     invariant voltages == living_voltages(all_cells[..at])
 
     if cell.reading is :valid(millivolts) and millivolts >= dead_below { voltages.push(millivolts) }
   }
 
-  voltages.sort_by_int(it => it)
-  try voltages.get(voltages.size / 2)
+  if voltages.is_empty() { none } else { median.find(voltages) }
 }
 
 fn diagnose_cell(
   reading: Reading,
-  typical: Millivolts?,
+  median_voltage: Millivolts?,
   are_few_measured: Bool,
   limits: Limits,
 ) -> Diagnosis {
@@ -98,17 +99,18 @@ fn diagnose_cell(
     :invalid(fault) => :unmeasured(fault)
     :valid(it) if it < dead_below => :dead
     :valid(it) if it > limits.highest => :overcharged
-    :valid(it) if are_few_measured and it >= limits.lowest and stands_out(it, typical, limits) =>
-      :doubtful
-    :valid(it) if typical is some(middle) and middle - it > limits.tolerance => :weak
+    :valid(it)
+      if are_few_measured and it >= limits.lowest and stands_out(it, median_voltage, limits) =>
+        :doubtful
+    :valid(it) if median_voltage is some(middle) and middle - it > limits.tolerance => :weak
     :valid(it) if it < limits.lowest => :flat
-    :valid(it) if typical is some(middle) and it - middle > limits.tolerance => :high
+    :valid(it) if median_voltage is some(middle) and it - middle > limits.tolerance => :high
     :valid(_) => :good
   }
 }
 
-fn stands_out(millivolts: Millivolts, typical: Millivolts?, limits: Limits) -> Bool {
-  typical is some(middle) and (millivolts - middle).abs() > limits.tolerance
+fn stands_out(millivolts: Millivolts, median_voltage: Millivolts?, limits: Limits) -> Bool {
+  median_voltage is some(middle) and (millivolts - middle).abs() > limits.tolerance
 }
 
 // A cell is judged exactly when it has a valid reading. Otherwise the agent is told the fault.
@@ -145,7 +147,7 @@ spec fn were_most_measured(all_cells: [Cell]) -> Bool {
 pub spec fn fits_voltages(found: [Diagnosis], all_cells: [Cell], limits: Limits) -> Bool {
   found.size == all_cells.size and every i in 0..all_cells.size {
     if all_cells[i].reading is :valid(millivolts) {
-      fits_voltage(found[i], millivolts, median(all_cells), limits)
+      fits_voltage(found[i], millivolts, median_by_sorting(all_cells), limits)
         and (found[i] is not :doubtful or not were_most_measured(all_cells))
     }
   }
@@ -179,7 +181,7 @@ pub spec fn fits_record(found: [Diagnosis], gaps: [Gap?]) -> Bool {
   }
 }
 
-spec fn median(all_cells: [Cell]) -> Int {
+spec fn median_by_sorting(all_cells: [Cell]) -> Int {
   voltages = living_voltages(all_cells).sorted()
   voltages.get(voltages.size / 2) else 0
 }

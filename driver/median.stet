@@ -1,4 +1,4 @@
-// Finds the median of a conversion. A scan needs two, and sorting would allocate and take longer.
+// Finds the median of some voltages. A scan needs two, and sorting would allocate and take longer.
 
 must only panic explicitly
 

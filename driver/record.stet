@@ -72,13 +72,13 @@ pub fn list_wires(
 
   var bad_wires = List<BadWire>()
   for at, cell in all_cells {
-    if wires[at + cell.chip] is some(found) {
+    if wires[spells.place_of(cell.chip, cells_below: at)] is some(found) {
       terminals: Terminals = if cell.channel == 0 { :negative_of(at) } else { :between(at - 1, at) }
       bad_wires.push(entry_for(found, cell.chip, cell.channel, terminals))
     }
 
     is_chips_last = cell.channel + 1 == cells_per_chip[cell.chip]
-    if is_chips_last and wires[at + cell.chip + 1] is some(found) {
+    if is_chips_last and wires[spells.place_of(cell.chip, cells_below: at + 1)] is some(found) {
       bad_wires.push(entry_for(found, cell.chip, cell.channel + 1, :positive_of(at)))
     }
   }

@@ -16,7 +16,7 @@ pub data Limits {
   // A cell is only drained if it's more than this above the lowest. Keep it above the chips' error.
   margin: Millivolts = 15,
 
-  // A cell that's further than this from the typical one is reported as weak or high. It has to be
+  // A cell that's further than this from the median one is reported as weak or high. It has to be
   // above the margin, or the same lag could count as level when charged and as worn when run down.
   tolerance: Millivolts = 150,
 }

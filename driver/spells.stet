@@ -11,7 +11,10 @@ pub type SpellCount = Int where 1 <= it <= most_spells
 // What's known of a wire that has had a spell.
 pub data Spells { count: SpellCount, worst: Wire, is_ongoing: Bool } where worst.is_bad()
 
-// `wires` is in order of chip and wire. Each chip has one more wire than it has cells.
+// Where a wire is in a list of spells, given how many of the battery's cells are below it. The list
+// is in order of chip and wire, and each chip has one more wire than it has cells.
+pub fn place_of(chip: Size, cells_below: Size) -> Int { cells_below + chip }
+
 pub fn note_scan(edit wires: [Spells?], all_cells: [Cell]) {
   require every cell in all_cells { cell.chip < wires.size - all_cells.size }
   claim follows_rules(old wires, wires, all_cells)
@@ -21,8 +24,8 @@ pub fn note_scan(edit wires: [Spells?], all_cells: [Cell]) {
     invariant has_noted(old wires, wires, faults: all_cells[..at], readings: [])
 
     :invalid(:bad_wire(negative, positive)) = cell.reading else continue
-    note_grade(edit wires[at + cell.chip], negative)
-    note_grade(edit wires[at + cell.chip + 1], positive)
+    note_grade(edit wires[place_of(cell.chip, cells_below: at)], negative)
+    note_grade(edit wires[place_of(cell.chip, cells_below: at + 1)], positive)
   }
 
   // Only a valid reading shows that a wire is sound. Any other fault may be hiding this one.
@@ -30,8 +33,8 @@ pub fn note_scan(edit wires: [Spells?], all_cells: [Cell]) {
     invariant has_noted(old wires, wires, faults: all_cells, readings: all_cells[..at])
 
     if cell.reading is :invalid(_) { continue }
-    end_spell(edit wires[at + cell.chip])
-    end_spell(edit wires[at + cell.chip + 1])
+    end_spell(edit wires[place_of(cell.chip, cells_below: at)])
+    end_spell(edit wires[place_of(cell.chip, cells_below: at + 1)])
   }
 }
 
