@@ -23,10 +23,8 @@ pub fn Planner.new(cell_count: Size, chip_count: Size) -> Planner {
   Planner { ranks: List.filled(cell_count, 0), heat_left: List.filled(chip_count, 0) }
 }
 
-// Goes through the cells from the fullest down, and marks each one for draining unless a neighbor
-// is marked or its board has no heat to spare. A tie goes to the cell nearer the negative end.
-// Since either conversion may be wrong, a cell has to be above the lowest by the margin in both.
-// The requested cell goes first, and doesn't have to be above `drain_above`.
+// Marks the cells to drain. The requested one goes first, and doesn't have to be above
+// `drain_above`. The others follow from the fullest down.
 pub fn Planner.choose(
   edit self,
   edit all_cells: [Cell],
@@ -61,54 +59,105 @@ pub fn Planner.choose(
 
   claim never allocates
 
-  lowest = lowest_voltage(all_cells, limits) else return
-  threshold = max(limits.drain_above, lowest + limits.margin)
-  first_lowest = lowest_in(samples, all_cells)
-  second_lowest = lowest_in(second_samples, all_cells)
-  for chip, sample in samples {
-    invariant every done in 0..chip { 0 <= @heat_left[done] <= heat_limit(samples[done], heat) }
-
-    @heat_left[chip] = if sample is some(found) { allowance(found.celsius, heat) } else { 0 }
+  floors = find_floors(all_cells, samples, second_samples, limits) else return
+  budget_heat(edit @heat_left[..], samples, heat)
+  if requested is some(at) and floors.are_below(all_cells[at], samples, second_samples) {
+    pick(at, edit all_cells, edit @heat_left[..], limits)
   }
 
-  for at, cell in all_cells {
-    invariant every done in 0..at { place_of(@ranks[done]) == done }
-
-    @ranks[at] = ((full_scale - voltage(cell)) << place_bits) + at
-  }
-
-  spec allowances = @heat_left
-
-  // The requested cell goes to the front, and is left out of the sort.
-  if requested is some(at) { @ranks.swap(0, at) }
-  sorted.sort_unstable(edit @ranks[Int(requested is not none)..], (a, b) => a < b)
-  for turn, rank in @ranks {
-    invariant if turn == 0 {
-      all_cells == old all_cells and @heat_left == allowances
-    } else {
-      if is_due and requested is some(first) { all_cells[first].is_draining }
-    }
-
+  count = rank_candidates(edit @ranks[..], all_cells, samples, second_samples, floors, limits)
+  for rank in @ranks[..count] {
+    invariant if is_due and requested is some(first) { all_cells[first].is_draining }
     invariant every chip in 0..samples.size {
       @heat_left[chip] >= 0
         and board_heat(all_cells, chip, limits) + @heat_left[chip]
           <= heat_limit(samples[chip], heat)
     }
 
-    at = place_of(rank)
-    cell = all_cells.get(at) else panic("a rank holds a cell's place")
-    if voltage(cell) <= threshold and at != requested { break }
-    if voltage(cell) <= lowest + limits.margin { continue }
-    if link.voltage_in(samples, cell) <= first_lowest + limits.margin { continue }
-    if link.voltage_in(second_samples, cell) <= second_lowest + limits.margin { continue }
-    if is_draining(all_cells, at - 1) or is_draining(all_cells, at + 1) { continue }
-
-    // The charger may lift the cell to its limit before the next scan.
-    peak = max(voltage(cell), limits.highest)
-    if peak * peak > @heat_left[cell.chip] { continue }
-    @heat_left[cell.chip] -= peak * peak
-    all_cells[at].is_draining = true
+    pick(place_of(rank), edit all_cells, edit @heat_left[..], limits)
   }
+}
+
+// The lowest cell's voltage plus the margin, by the readings and by each plain conversion.
+data Floors { reading: Int, first: Int, second: Int }
+
+// Returns none if no cell may be drained.
+fn find_floors(
+  all_cells: [Cell],
+  samples: [Sample?],
+  second_samples: [Sample?],
+  limits: Limits,
+) -> Floors? {
+  require samples.size == second_samples.size, every cell in all_cells { cell.chip < samples.size }
+
+  Floors {
+    reading: (try lowest_voltage(all_cells, limits)) + limits.margin,
+    first: lowest_in(samples, all_cells) + limits.margin,
+    second: lowest_in(second_samples, all_cells) + limits.margin,
+  }
+}
+
+// Since either conversion may be wrong, a cell has to clear the margin in both.
+fn Floors.are_below(self, cell: Cell, samples: [Sample?], second_samples: [Sample?]) -> Bool {
+  require cell.chip < samples.size == second_samples.size
+
+  @reading < voltage(cell)
+    and @first < link.voltage_in(samples, cell)
+    and @second < link.voltage_in(second_samples, cell)
+}
+
+fn budget_heat(edit heat_left: [Int], samples: [Sample?], heat: Heat) {
+  require heat_left.size == samples.size
+  claim every chip, sample in samples {
+    heat_left[chip] == if sample is some(found) { allowance(found.celsius, heat) } else { 0 }
+  }
+
+  for chip, sample in samples {
+    heat_left[chip] = if sample is some(found) { allowance(found.celsius, heat) } else { 0 }
+  }
+}
+
+// Puts the cells that ordinary balancing may drain at the front of `ranks`, and returns how many
+// there are. The fullest is first, and a tie goes to the cell nearer the negative end.
+fn rank_candidates(
+  edit ranks: [Int],
+  all_cells: [Cell],
+  samples: [Sample?],
+  second_samples: [Sample?],
+  floors: Floors,
+  limits: Limits,
+) -> Size {
+  require ranks.size == all_cells.size, samples.size == second_samples.size
+  require every cell in all_cells { cell.chip < samples.size }
+  claim result <= ranks.size and every rank in ranks[..result] {
+    all_cells.get(place_of(rank)) is some(cell)
+      and is_candidate(cell, samples, second_samples, floors, limits)
+  }
+
+  var count = 0
+  for at, cell in all_cells {
+    if voltage(cell) > limits.drain_above and floors.are_below(cell, samples, second_samples) {
+      ranks[count] = ((full_scale - voltage(cell)) << place_bits) + at
+      count += 1
+    }
+  }
+
+  sorted.sort_unstable(edit ranks[..count], (a, b) => a < b)
+  count
+}
+
+// Marks a cell for draining, unless it or a neighbor is marked, or its board has no heat to spare.
+fn pick(at: Size, edit all_cells: [Cell], edit heat_left: [Int], limits: Limits) {
+  require at < all_cells.size, all_cells[at].chip < heat_left.size
+
+  cell = all_cells[at]
+  if cell.is_draining or is_draining(all_cells, at - 1) or is_draining(all_cells, at + 1) { return }
+
+  // The charger may lift the cell to its limit before the next scan.
+  peak = max(voltage(cell), limits.highest)
+  if peak * peak > heat_left[cell.chip] { return }
+  heat_left[cell.chip] -= peak * peak
+  all_cells[at].is_draining = true
 }
 
 fn place_of(rank: Int) -> Int { rank & ((1 << place_bits) - 1) }
@@ -185,6 +234,19 @@ pub spec fn is_borne_out(all_cells: [Cell], samples: [Sample?], limits: Limits) 
   every cell in all_cells {
     if cell.is_draining { is_above_another(cell, all_cells, samples, limits) }
   }
+}
+
+spec fn is_candidate(
+  cell: Cell,
+  samples: [Sample?],
+  second_samples: [Sample?],
+  floors: Floors,
+  limits: Limits,
+) -> Bool {
+  cell.reading is :valid(millivolts)
+    and millivolts > max(limits.drain_above, floors.reading)
+    and (link.voltage_of(cell, samples) is some(first) and first > floors.first)
+    and (link.voltage_of(cell, second_samples) is some(second) and second > floors.second)
 }
 
 spec fn is_above_another(
