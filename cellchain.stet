@@ -182,15 +182,52 @@ pub fn Monitor.new(
 // They drain until the next scan, or for `protocol.drain_timeout` at most. No reading is kept
 // from an earlier scan. What it finds is added to the service record.
 pub fn Monitor.scan(edit self) uses protocol.Bus {
-  // Nothing is measured until the resistors are known to be off, and have been for the settling
-  // time.
+  // These claims follow "What's proved" in README.md, under its headings and in its order.
+
+  // Draining: the bytes on the bus turn on just the resistors of the cells that are shown as
+  // draining.
+  claim switches.sent_just(@cells, @link.chips.size)
+  claim every Link.drain(_, chosen) returned _ { chosen == @cells }
+  claim Link.drain called or @cells.all(cell => not cell.is_draining)
+  claim Link.drain.calls.size <= 1
+  claim never uses Bus.transfer except [Link.pause, Link.confirm_pause, Link.convert, Link.drain]
+
+  // Draining: the lowest cell is spared, and so are a draining cell's neighbors. That goes for the
+  // cells that are chosen, and for the bytes that are sent.
+  claim before Link.drain(_, chosen) {
+    balance.spares_lowest(chosen, old @limits) and balance.keeps_neighbors_apart(chosen)
+  }
+
+  claim every Bus.transfer(request, _) returned _ {
+    if switches.is_drain(request) {
+      switches.spares_neighbors(request, @link.cells_per_chip)
+        and switches.spares_lowest(request, @cells)
+    }
+  }
+
+  // Draining: each board stays within its heat.
+  claim balance.keeps_heat_limits(@cells, @samples, old @limits, old @heat)
+
+  // Draining: nothing is drained if this scan heard an extra chip, or there are unlisted cells.
+  claim (@link.extra_chip is not :unheard) == replies.has_heard(@link.chips.size)
+  claim Link.drain never called or (not @has_unlisted_cells and @link.extra_chip is :unheard)
+
+  // Requests: only the requested cell is drained at or below `drain_above`, and not past its
+  // target.
+  claim requests.drains_no_further(old @drain_request, @cells, @limits)
+
+  // Requests: one ends exactly when it's met, and then plays no part in choosing cells.
+  claim requests.follows_rules(old @drain_request, @drain_request, @cells)
+  claim every Planner.choose(requested: favored) returned _ { favored == @drain_request?.cell }
+
+  // Readings: nothing is measured until the draining is paused and the wires have settled. If the
+  // pause rests on the chips' timers, they ran out before the settling began.
   claim before Link.convert {
     last Link.pause returned :all_off
       or (last Link.pause returned :unconfirmed
         and any Bus.now returned now { now >= old @quiet_at })
   }
 
-  // If that rests on the chips' timers, they ran out before the settling time began.
   claim before Bus.wait {
     last Link.pause returned :all_off or any Bus.now returned now { now >= old @quiet_at }
   }
@@ -200,24 +237,29 @@ pub fn Monitor.scan(edit self) uses protocol.Bus {
     after Link.pause returned _ { Bus.wait(old @timing.settle) called }
   }
 
-  // The next scan knows how long the resistors may stay on.
+  // Readings: the next scan knows when those timers run out.
   claim after Link.drain returned _ {
     last Bus.now returned now and @quiet_at == now + protocol.drain_timeout
   }
 
   claim Link.drain called or @quiet_at == old @quiet_at
 
-  // A scan that measures nothing leaves no valid reading, and drains nothing.
+  // Readings: a scan that measures nothing leaves no valid reading, and drains nothing.
   claim Link.convert called or @cells.all(cell => cell.reading is :invalid(_))
   claim before Link.drain { Link.convert called }
 
-  // A scan's first conversion is a plain one, and `measured_at` is read before it.
-  claim before Link.convert(_, command) { command is :measure or Link.convert called }
-  claim every Monitor.measure(measured) returned _ { measured.measured_at == @measured_at }
-  claim before Monitor.measure_again { Monitor.measure returned _ }
-  claim never uses Link.convert except [Monitor.measure, Monitor.measure_again]
+  // Readings: one is only valid if the chips say, after the measuring, that its cell's resistor and
+  // both neighbors' are off.
+  claim before Link.convert { Link.confirm_pause never called }
+  claim Link.confirm_pause called or @cells.all(cell => cell.reading is :invalid(_))
+  claim every at in 0..@cells.size { is_undisturbed(at, @cells, @link.chips) }
 
-  // A valid reading is its own channel's, from a plain conversion, and both its wires have passed.
+  // Readings: nothing is drained or charged unless every chip says so.
+  claim @cells.any(cell => cell.reading is :invalid(_)) or last Link.confirm_pause returned true
+  claim before Link.drain { last Link.confirm_pause returned true }
+
+  // Readings: a valid one is its own channel's, from a plain conversion, and both its wires have
+  // passed a test.
   claim every Monitor.measure(measured) returned _ { measured.samples == @samples }
   claim every cell in @cells {
     is_well_founded(cell, @samples, @tester)
@@ -226,8 +268,14 @@ pub fn Monitor.scan(edit self) uses protocol.Bus {
 
   claim Link.convert never called or @tester.has_tested(@samples, @link.cells_per_chip)
 
-  // Readings can only allow charging or draining if there were two plain conversions, and each of
-  // them bears that out by itself. So it does no harm if one is wrong, by however much.
+  // Readings: the first conversion is a plain one, and `measured_at` is from before it.
+  claim before Link.convert(_, command) { command is :measure or Link.convert called }
+  claim every Monitor.measure(measured) returned _ { measured.measured_at == @measured_at }
+  claim before Monitor.measure_again { Monitor.measure returned _ }
+  claim never uses Link.convert except [Monitor.measure, Monitor.measure_again]
+
+  // Readings: charging and draining take two plain conversions, each of which bears them out by
+  // itself. So it does no harm if one is wrong, by however much.
   claim @cells.any(cell => cell.reading is :invalid(_))
     or Link.convert(command: :measure).calls.size == 2
   claim every Link.convert(_, command, found) returned _ {
@@ -236,59 +284,22 @@ pub fn Monitor.scan(edit self) uses protocol.Bus {
     }
   }
 
-  // A reading is only valid if the resistors of its cell and both neighbors have since been said to
-  // be still off.
-  claim Link.confirm_pause called or @cells.all(cell => cell.reading is :invalid(_))
-  claim every at in 0..@cells.size { is_undisturbed(at, @cells, @link.chips) }
-
-  // Readings can only allow charging or draining if every chip has said so.
-  claim @cells.any(cell => cell.reading is :invalid(_)) or last Link.confirm_pause returned true
-  claim before Link.drain { last Link.confirm_pause returned true }
-  claim before Link.convert { Link.confirm_pause never called }
-
-  // Whatever is sent to the resistors keeps the rules, and there's no other way to them.
-  claim before Link.drain(_, chosen) {
-    balance.spares_lowest(chosen, old @limits) and balance.keeps_neighbors_apart(chosen)
-  }
-
-  claim every Link.drain(_, chosen) returned _ { chosen == @cells }
-  claim balance.keeps_heat_limits(@cells, @samples, old @limits, old @heat)
-  claim Link.drain.calls.size <= 1
-  claim never uses Bus.transfer except [Link.pause, Link.confirm_pause, Link.convert, Link.drain]
-
-  // The bytes on the bus turn on just the chosen resistors, so they keep the rules too.
-  claim switches.sent_just(@cells, @link.chips.size)
-  claim every Bus.transfer(request, _) returned _ {
-    if switches.is_drain(request) {
-      switches.spares_neighbors(request, @link.cells_per_chip)
-        and switches.spares_lowest(request, @cells)
-    }
-  }
-
-  claim Link.drain called or @cells.all(cell => not cell.is_draining)
-
-  // A status from beyond the last chip counts in just the scan that hears it, which drains nothing.
-  claim (@link.extra_chip is not :unheard) == replies.has_heard(@link.chips.size)
-  claim Link.drain never called or (not @has_unlisted_cells and @link.extra_chip is :unheard)
-
-  // A request ends just when it's met, and then the scan that ends it gives its cell no favor.
-  claim requests.follows_rules(old @drain_request, @drain_request, @cells)
-  claim every Planner.choose(requested: favored) returned _ { favored == @drain_request?.cell }
-  claim requests.drains_no_further(old @drain_request, @cells, @limits)
-
-  // However long the chain is, and whatever goes wrong, that's at most a pause and six conversions
-  // of six transfers each, three tries at confirming the pause, and one write.
-  claim Bus.transfer.calls.size <= 46
-
-  // The service record follows its rules, however the scan ends.
+  // The service record: it follows its rules, however the scan ends.
   claim wear.follows_rules(old @wear, @wear, @cells, @samples, @second_samples, @limits)
   claim spells.follows_rules(old @wire_spells, @wire_spells, @cells)
-  claim wear.spares_cells_after_swap(old @wear, @wear, @cells)
 
-  // No cell is called worn on the word of one conversion, or for charge that a resistor took.
+  // The service record: no cell is called worn on the word of one conversion, or for charge that a
+  // resistor took.
   claim every Link.convert(_, command, found) returned _ {
     if command is :measure { wear.is_borne_out(old @wear, @wear, @cells, found, @limits) }
   }
+
+  // The service record: a scan that finds a rise changes no gap.
+  claim wear.spares_cells_after_swap(old @wear, @wear, @cells)
+
+  // Bounds: at worst, there's a pause and six conversions of six transfers each, three tries at
+  // confirming the pause, and one write.
+  claim Bus.transfer.calls.size <= 46
 
   for edit cell in @cells { cell.is_draining = false }
   is_paused = @pause_draining()
