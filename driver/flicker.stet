@@ -66,7 +66,7 @@ fn reconcile(first: Millivolts, second: Millivolts, limits: Limits) -> Reading {
 // How far all the living cells moved together. That's the doing of a load, or of a ripple that
 // has slipped in phase, since a wire can't move two cells the same way.
 fn shared_move(all_cells: [Cell], second_samples: [Sample?]) -> Int {
-  require every cell in all_cells { cell.chip < second_samples.size }
+  proved require every cell in all_cells { cell.chip < second_samples.size }
 
   var least = full_scale, most = -full_scale, compared = 0
   for cell in all_cells {
