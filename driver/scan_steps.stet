@@ -33,6 +33,8 @@ fn Monitor.take_readings(edit self) {
 // Turns on the resistors that the planner chooses, if the readings can be acted on.
 fn Monitor.drain_fullest(edit self) {
   proved require every cell in @cells { not cell.is_draining }
+  proved require @drain_request == requests.unless_met(@drain_request, @cells)
+  claim requests.drains_no_further(@drain_request, @cells, @limits)
   claim balance.keeps_heat_limits(@cells, @samples, old @limits, old @heat)
   claim every Bus.transfer(request, _) returned _ {
     if switches.is_drain(request) {
