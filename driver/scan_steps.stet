@@ -1,10 +1,16 @@
-// The steps of `Monitor.scan`, whose claims say what they come to.
+// The steps of `Monitor.scan`. Its claims are the ones that importers rely on. Each step claims its
+// own share of them, since the proof is too long to be found reliably if it has to look inside all
+// three.
 
 part of cellchain
 
 // Turns every resistor off, and lets the wires recover. If that fails, it returns false, and no
 // cell has a valid reading.
 fn Monitor.pause_draining(edit self) -> Bool {
+  claim result or @cells.all(cell => cell.reading is :invalid(_))
+  claim Bus.transfer.calls.size <= 6 and switches.sent_no_drain()
+  claim (@link.extra_chip is not :unheard) == replies.has_heard(@link.chips.size)
+
   has_timed_out = Bus.now() >= @quiet_at
   if not is_quiet(@link.pause(), has_timed_out) {
     @record_failed_pause(has_timed_out)
@@ -17,6 +23,27 @@ fn Monitor.pause_draining(edit self) -> Bool {
 
 // Gives each cell a new reading, or the fault that kept it from having one.
 fn Monitor.take_readings(edit self) {
+  claim Bus.transfer.calls.size <= 39 and switches.sent_no_drain()
+  claim (@link.extra_chip is not :unheard)
+    == (old @link.extra_chip is not :unheard or replies.has_heard(@link.chips.size))
+
+  // Each valid reading has passed every check.
+  claim @tester.has_tested(@samples, @link.cells_per_chip)
+  claim every at in 0..@cells.size { is_undisturbed(at, @cells, @link.chips) }
+  claim every cell in @cells {
+    is_well_founded(cell, @samples, @tester)
+      or is_confirmed(cell, @samples, @second_samples, @tester, @limits)
+  }
+
+  // A full set of them rests on two plain conversions, which are the ones that are kept.
+  claim @cells.any(cell => cell.reading is :invalid(_))
+    or (Link.convert(command: :measure).calls.size == 2 and last Link.confirm_pause returned true)
+  claim charging.is_borne_out(@cells, @samples, @limits)
+    and charging.is_borne_out(@cells, @second_samples, @limits)
+  claim every Link.convert(_, command, found) returned _ {
+    if command is :measure { found == @samples or found == @second_samples }
+  }
+
   @measure()
 
   // If a reading is missing, nothing will be drained or charged, so only a blind spot calls for a
@@ -33,9 +60,34 @@ fn Monitor.take_readings(edit self) {
 // Turns on the resistors that the planner chooses, if the readings can be acted on.
 fn Monitor.drain_fullest(edit self) {
   proved require every cell in @cells { not cell.is_draining }
-  proved require @drain_request == requests.unless_met(@drain_request, @cells)
-  claim requests.drains_no_further(@drain_request, @cells, @limits)
+
+  // It only sets which cells are draining, and when they'll stop.
+  claim @link.chips == old @link.chips and every at, cell in old @cells {
+    @cells[at] == Cell { ..cell, is_draining: @cells[at].is_draining }
+  }
+
+  claim Link.drain called
+    or (@quiet_at == old @quiet_at and @cells.all(cell => not cell.is_draining))
+  claim after Link.drain returned _ {
+    last Bus.now returned now and @quiet_at == now + protocol.drain_timeout
+  }
+
+  // The choice keeps the rules.
+  claim Link.drain never called or (not @has_unlisted_cells and @link.extra_chip is :unheard)
   claim balance.keeps_heat_limits(@cells, @samples, old @limits, old @heat)
+  claim balance.is_borne_out(@cells, @samples, @limits)
+    and balance.is_borne_out(@cells, @second_samples, @limits)
+  claim every Planner.choose(requested: favored) returned _ { favored == @drain_request?.cell }
+  claim every at, cell in @cells {
+    if cell.is_draining and at != @drain_request?.cell {
+      cell.reading is :valid(millivolts) and millivolts > @limits.drain_above
+    }
+  }
+
+  // Nothing but that choice is sent.
+  claim Bus.transfer.calls.size <= 1 and Link.drain.calls.size <= 1 and replies.asked_no_status()
+  claim switches.sent_just(@cells, @link.chips.size)
+  claim every Link.drain(_, chosen) returned _ { chosen == @cells }
   claim every Bus.transfer(request, _) returned _ {
     if switches.is_drain(request) {
       switches.spares_neighbors(request, @link.cells_per_chip)

@@ -60,6 +60,8 @@ pub fn WearTracker.note_scan(
   require all_cells.size == @marks.size, samples.size == second_samples.size
   require every cell in all_cells { cell.chip < samples.size }
   claim follows_rules(old self, self, all_cells, samples, second_samples, limits)
+  claim is_borne_out(old self, self, all_cells, samples, limits)
+  claim is_borne_out(old self, self, all_cells, second_samples, limits)
   claim never allocates
 
   may_be_swapped = note_readings(edit @last_readings[..], all_cells)
