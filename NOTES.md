@@ -23,14 +23,12 @@
 
 ## Other rules
 **Draining and charging**
-- Nothing is drained while any cell is under its lower limit or reads at the chips' full scale.
+- Nothing at all is drained while any cell is under its lower limit or reads at the chips' full scale.
 - An overcharged cell is still drained, though charging is refused.
 - Of two equally full cells, the one nearer the negative end is chosen first.
 - A target is compared with the cell's reading, and not with each conversion. A valid reading ends a
   request even in a scan that can drain nothing, and even if the cell is dead.
-- Charging has no hysteresis: it's allowed again at the first scan that finds every cell within limits.
-- A board that reads under -40 °C has a broken thermometer, and charging goes on.
-- Once an unused channel has read over 500 mV, charging is refused until a new Monitor is made.
+- An unused channel counts as an unlisted cell once it has read over 500 mV.
 
 **Silent chips and stuck resistors**
 - Each pause and each conversion is tried three times. A chip that still hasn't answered has no
